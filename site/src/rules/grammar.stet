@@ -1,0 +1,129 @@
+// Works out which articles a gap accepts, from the lines that are shown before it.
+import ./places { Place, has_only_one, usually_has }
+import ./story { Article, Gap, Line, a_or_an }
+import ./words { Kind, Noun }
+
+// What a reader knows about a noun on reaching it.
+pub type Standing = new | mentioned | one_of_three | only_one | usual
+
+fn setting(opening: [Line]) -> Place? {
+  line = try opening.last_where(line => line.is_setting())
+  if line.topic is :place(place) { place } else { none }
+}
+
+// The latest mention decides. Without one, it's down to the place and to what everyone knows.
+pub fn standing(opening: [Line], noun: Noun) -> Standing {
+  claim (result is :mentioned | :one_of_three) == opening.any(line => line.mentions(noun))
+
+  if opening.last_where(line => line.mentions(noun)) is some(line) {
+    return if line.topic is :three(_) { :one_of_three } else { :mentioned }
+  }
+
+  if noun.kind == :unique { return :only_one }
+  place = setting(opening) else return :new
+  if has_only_one(place, noun) {
+    :only_one
+  } else if usually_has(place, noun) {
+    :usual
+  } else {
+    :new
+  }
+}
+
+// Why a gap takes what it does. Where a row has two, both are natural and both count.
+pub table Reason         | takes_a: Bool | takes_the: Bool | takes_nothing: Bool {
+  new_thing              | true          | false           | false
+  new_stuff              | false         | false           | true
+  portion_or_stuff       | true          | false           | true
+  mentioned              | false         | true            | false
+  some_or_all            | false         | true            | true
+  one_of_three           | true          | false           | false
+  only_one               | false         | true            | false
+  usual_thing            | true          | true            | false
+  usual_stuff            | false         | true            | true
+  usual_portion_or_stuff | true          | true            | true
+}
+
+table reason_for(standing: Standing, kind: Kind, takes_part: Bool) -> Reason {
+  :only_one     | _                       | _    => :only_one
+  :mentioned    | :uncountable or :either | true => :some_or_all
+  :mentioned    | _                       | _    => :mentioned
+  :usual        | :uncountable            | _    => :usual_stuff
+  :usual        | :either                 | _    => :usual_portion_or_stuff
+  :usual        | _                       | _    => :usual_thing
+  _             | :uncountable            | _    => :new_stuff
+  :one_of_three | _                       | _    => :one_of_three
+  :new          | :either                 | _    => :portion_or_stuff
+  :new          | _                       | _    => :new_thing
+}
+
+// Whether the article says the right thing, leaving aside the choice between "a" and "an".
+pub fn Reason.allows(self, article: Article) -> Bool {
+  match article {
+    :a | :an => @takes_a
+    :the => @takes_the
+    :nothing => @takes_nothing
+  }
+}
+
+// A gap, with all that the pupil can read before it.
+pub data Puzzle { opening: List<Line>, gap: Gap }
+
+pub fn Puzzle.noun(self) -> Noun { @gap.phrase.noun }
+
+pub fn Puzzle.standing(self) -> Standing { standing(@opening, @noun()) }
+
+pub fn Puzzle.reason(self) -> Reason { reason_for(@standing(), @noun().kind, @gap.takes_part) }
+
+pub fn Puzzle.accepts(self, article: Article) -> Bool {
+  @reason().allows(article) and (not article.is_a_or_an() or article == a_or_an(@gap.phrase))
+}
+
+pub fn Puzzle.answers(self) -> List<Article> {
+  claim every article: Article { result.has(article) == @accepts(article) }
+
+  Article.all.filter(article => @accepts(article))
+}
+
+// The answer to write in a gap that was missed.
+pub fn Puzzle.best_answer(self) -> Article {
+  claim @accepts(result)
+
+  reason = @reason()
+  if reason.takes_the {
+    :the
+  } else if reason.takes_nothing {
+    :nothing
+  } else {
+    a_or_an(@gap.phrase)
+  }
+}
+
+// The page never teaches English that's wrong in any story.
+pub proof fn accepts_no_bad_english(puzzle: Puzzle) {
+  spec kind = puzzle.gap.phrase.noun.kind
+  spec sound = match puzzle.gap.phrase.adjective {
+    some(adjective) => adjective.sound
+    none => puzzle.gap.phrase.noun.sound
+  }
+
+  claim if kind == :uncountable { not puzzle.accepts(:a) and not puzzle.accepts(:an) }
+  claim if kind is :countable | :unique { not puzzle.accepts(:nothing) }
+  claim if sound.is_vowel { not puzzle.accepts(:a) } else { not puzzle.accepts(:an) }
+}
+
+// Only what's on the page makes a thing known.
+pub proof fn follows_the_story(puzzle: Puzzle) {
+  spec noun = puzzle.gap.phrase.noun
+  spec is_mentioned = puzzle.opening.any(line => line.topic.noun() == some(noun))
+  spec has_three = puzzle.opening.any(line => line.topic == :three(noun))
+  spec belongs_here = puzzle.opening.any(line => {
+    line.topic is :place(place) and (has_only_one(place, noun) or usually_has(place, noun))
+  })
+
+  claim if is_mentioned and not has_three {
+    puzzle.accepts(:the) and not puzzle.accepts(:a) and not puzzle.accepts(:an)
+  }
+
+  claim if not is_mentioned and not belongs_here { puzzle.accepts(:the) == (noun.kind == :unique) }
+}

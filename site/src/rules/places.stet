@@ -1,0 +1,35 @@
+// The places of a school day, in order, and what a reader takes for granted about each.
+import json { Json }
+import ./words { Noun }
+
+pub table Place | word: Str    | time: Str | title: Str  | translation: Str {
+  kitchen       | "kitchen"    | "7:30"    | "Breakfast" | "Сніданок"
+  street        | "street"     | "8:20"    | "To school" | "До школи"
+  classroom     | "classroom"  | "9:00"    | "Lesson"    | "Урок"
+  canteen       | "canteen"    | "12:15"   | "Lunch"     | "Обід"
+  playground    | "playground" | "13:00"   | "Playtime"  | "Перерва"
+  bedroom       | "bedroom"    | "19:30"   | "Evening"   | "Вечір"
+}
+
+pub Place is Json
+
+// Whether the place has just one of these, so that it's "the" from the start.
+pub table has_only_one(place: Place, noun: Noun) -> Bool {
+  :kitchen or :classroom or :bedroom | :door         => true
+  :kitchen or :classroom or :canteen | :clock        => true
+  :classroom                         | :teacher      => true
+  :canteen or :playground            | :head_teacher => true
+  _                                  | _             => false
+}
+
+// Whether the place usually has some of these. A speaker may then treat one as known or as new,
+// as in "open the window" and "open a window".
+pub table usually_has(place: Place, noun: Noun) -> Bool {
+  :kitchen or :classroom or :bedroom | :window                           => true
+  :kitchen                           | :milk or :honey or :tea or :juice => true
+  :street                            | :bus                              => true
+  :canteen                           | :cook or :salt or :bread          => true
+  :playground                        | :slide or :rubbish                => true
+  :bedroom                           | :lamp                             => true
+  _                                  | _                                 => false
+}

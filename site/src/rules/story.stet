@@ -1,0 +1,82 @@
+// The lines of a story. The page draws these values and the grammar reads the same ones, so nothing
+// counts as mentioned unless it's there to be read.
+import json { Json }
+import ./places { Place }
+import ./words { Noun, Phrase }
+
+// What can go in a gap.
+pub table Article | word: Str {
+  a               | "a"
+  an              | "an"
+  the             | "the"
+  nothing         | ""
+}
+
+pub fn Article.is_a_or_an(self) -> Bool { self is :a | :an }
+
+pub fn a_or_an(phrase: Phrase) -> Article {
+  if phrase.first_sound().is_vowel { :an } else { :a }
+}
+
+// A sentence with room for one noun phrase.
+pub data Frame { before: Text, after: Text }
+
+// What a line is about. `one` brings a thing into the story, as "a key" or "some rice", and
+// `filled` is a gap that has its article.
+pub type Topic = place(Place) | one(Phrase) | three(Noun) | filled(Article, Phrase)
+
+pub fn Topic.noun(self) -> Noun? {
+  match self {
+    :place(_) => none
+    :one(phrase) | :filled(_, phrase) => phrase.noun
+    :three(noun) => noun
+  }
+}
+
+// The word before the noun phrase, which is empty if there's none.
+pub fn Topic.determiner(self) -> Str {
+  match self {
+    :place(_) => ""
+    :one(phrase) => if phrase.noun.kind.can_be_stuff() { "some" } else { a_or_an(phrase).word }
+    :three(_) => "three"
+    :filled(article, _) => article.word
+  }
+}
+
+pub fn Topic.name(self) -> Text {
+  match self {
+    :place(place) => "{place.word}"
+    :one(phrase) | :filled(_, phrase) => phrase.text()
+    :three(noun) => noun.plural()
+  }
+}
+
+pub fn Topic.text(self) -> Text {
+  if @determiner().is_empty() { @name() } else { "{@determiner()} {@name()}" }
+}
+
+pub data Line { frame: Frame, topic: Topic }
+
+pub fn Line.text(self) -> Text { "{@frame.before}{@topic.text()}{@frame.after}" }
+
+pub fn Line.mentions(self, noun: Noun) -> Bool { @topic.noun() == some(noun) }
+
+pub fn Line.is_setting(self) -> Bool { @topic is :place(_) }
+
+// A sentence that lacks its article. It holds no answer, since that depends on what comes before.
+pub data Gap {
+  frame: Frame,
+  phrase: Phrase,
+  // Whether the verb can apply to just some of the stuff, as "spill" can.
+  takes_part: Bool = false,
+}
+
+pub fn Gap.filled(self, article: Article) -> Line {
+  Line { frame: @frame, topic: :filled(article, @phrase) }
+}
+
+pub Article is Json
+pub Frame is Json
+pub Topic is Json
+pub Line is Json
+pub Gap is Json
