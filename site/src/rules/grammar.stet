@@ -52,8 +52,8 @@ table reason_for(standing: Standing, kind: Kind, takes_part: Bool) -> Reason {
   :usual        | :either                 | _    => :usual_portion_or_stuff
   :usual        | _                       | _    => :usual_thing
   _             | :uncountable            | _    => :new_stuff
+  _             | :either                 | _    => :portion_or_stuff
   :one_of_three | _                       | _    => :one_of_three
-  :new          | :either                 | _    => :portion_or_stuff
   :new          | _                       | _    => :new_thing
 }
 

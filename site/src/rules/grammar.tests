@@ -37,6 +37,7 @@ test "where two articles are natural, both count" {
   expect drops([in_the(:classroom)], :window).answers() == [:a, :the]
   expect drops([in_the(:canteen)], :salt).answers() == [:the, :nothing]
   expect drops([in_the(:canteen)], :ice_cream).answers() == [:an, :nothing]
+  expect drops([has_three(:cake)], :cake).answers() == [:a, :nothing]
   expect spills([has_one(:rice)], :rice).answers() == [:the, :nothing]
   expect spills([has_one(:egg)], :egg).answers() == [:the]
 }

@@ -1,0 +1,94 @@
+// Marks an answer, and after a miss finds out what the pupil misjudged.
+import json { Json }
+import ./grammar { Puzzle }
+import ./story { Article }
+
+// `wrong_sound` is "a" for "an" or the reverse, in a gap where one of the two does belong.
+pub type Verdict = right | wrong_sound | miss
+
+pub fn verdict(puzzle: Puzzle, choice: Article) -> Verdict {
+  claim (result == :right) == puzzle.accepts(choice)
+  claim (result == :wrong_sound)
+    == (choice == :a and puzzle.accepts(:an) or choice == :an and puzzle.accepts(:a))
+
+  if puzzle.accepts(choice) { return :right }
+  if puzzle.reason().allows(choice) { :wrong_sound } else { :miss }
+}
+
+// Whether the choice treats a thing as stuff, or stuff as a thing. Leaving out "the" before "sun"
+// doesn't count, since "Can you count suns?" would be a trick question.
+fn mistakes_the_noun(puzzle: Puzzle, choice: Article) -> Bool {
+  kind = puzzle.noun().kind
+  match choice {
+    :a | :an => not kind.can_be_counted()
+    :nothing => not kind.can_be_stuff() and puzzle.standing() != :only_one
+    :the => false
+  }
+}
+
+// Whether the choice treats something known as new, or something new as known.
+fn mistakes_the_situation(puzzle: Puzzle, choice: Article) -> Bool {
+  match puzzle.standing() {
+    :mentioned | :only_one => choice != :the
+    :new | :one_of_three => choice == :the
+    :usual => false
+  }
+}
+
+// Each is answered by yes or no. The first is about the noun, and the others about the situation.
+pub type Question = can_you_count_it | was_it_mentioned | is_there_only_one
+
+pub fn question(puzzle: Puzzle, choice: Article) -> Question {
+  if mistakes_the_noun(puzzle, choice) { return :can_you_count_it }
+  if puzzle.standing() is :only_one | :one_of_three {
+    :is_there_only_one
+  } else {
+    :was_it_mentioned
+  }
+}
+
+pub fn Question.true_reply(self, puzzle: Puzzle) -> Bool {
+  match self {
+    :can_you_count_it => puzzle.noun().kind.can_be_counted()
+    :was_it_mentioned => puzzle.opening.any(line => line.mentions(puzzle.noun()))
+    :is_there_only_one => puzzle.standing() == :only_one
+  }
+}
+
+// With a `slip`, she judged both rightly and still picked the wrong word.
+pub type Cause = noun | situation | slip
+pub Cause is Json
+
+// A wrong reply shows the cause. A right one clears what was asked about, which leaves the
+// situation if her choice was at odds with that too.
+pub fn diagnose(puzzle: Puzzle, choice: Article, reply: Bool) -> Cause {
+  asked = question(puzzle, choice)
+  is_about_noun = asked == :can_you_count_it
+  if reply != asked.true_reply(puzzle) {
+    return if is_about_noun { :noun } else { :situation }
+  }
+
+  if is_about_noun and mistakes_the_situation(puzzle, choice) { :situation } else { :slip }
+}
+
+pub proof fn the_question_is_fair(puzzle: Puzzle, choice: Article, reply: Bool) {
+  require verdict(puzzle, choice) == :miss
+
+  spec asked = question(puzzle, choice)
+  spec cause = diagnose(puzzle, choice, reply)
+
+  // The question is never idle: her reply always decides what she's told.
+  claim cause != diagnose(puzzle, choice, not reply)
+
+  // She's never blamed for something that her choice got right.
+  claim if cause == :noun { mistakes_the_noun(puzzle, choice) }
+  claim if cause == :situation { mistakes_the_situation(puzzle, choice) }
+
+  // Nor for what she has just shown that she knows.
+  claim if reply == asked.true_reply(puzzle) {
+    cause != if asked == :can_you_count_it { Cause.noun } else { Cause.situation }
+  }
+
+  // Nobody is asked whether cake can be counted, to which both replies are true.
+  claim if asked == :can_you_count_it { puzzle.noun().kind != :either }
+}

@@ -1,0 +1,41 @@
+import ./samples { drops, has_one, has_three, in_the }
+
+test "the wrong one of a and an is only a slip of sound where one of them belongs" {
+  expect verdict(drops([], :egg), :an) == :right
+  expect verdict(drops([], :egg), :a) == :wrong_sound
+  expect verdict(drops([has_one(:egg)], :egg), :a) == :miss
+  expect verdict(drops([], :oil), :a) == :miss
+}
+
+test "counting stuff brings a question about the noun" {
+  puzzle = drops([], :money)
+  expect question(puzzle, :a) == :can_you_count_it
+  expect diagnose(puzzle, :a, true) == :noun
+  expect diagnose(puzzle, :a, false) == :slip
+}
+
+test "the for something new brings a question about the story" {
+  puzzle = drops([has_one(:egg)], :key)
+  expect question(puzzle, :the) == :was_it_mentioned
+  expect diagnose(puzzle, :the, true) == :situation
+  expect diagnose(puzzle, :the, false) == :slip
+}
+
+test "where either could be at fault, the reply tells them apart" {
+  puzzle = drops([has_one(:key)], :key)
+  expect question(puzzle, :nothing) == :can_you_count_it
+  expect diagnose(puzzle, :nothing, false) == :noun
+  expect diagnose(puzzle, :nothing, true) == :situation
+}
+
+test "a unique thing, or one of three, brings a question about how many there are" {
+  clock = drops([in_the(:kitchen)], :clock)
+  expect question(clock, :a) == :is_there_only_one
+  expect question(clock, :nothing) == :is_there_only_one
+  expect diagnose(clock, :a, false) == :situation
+
+  suns = drops([has_three(:sun)], :sun)
+  expect question(suns, :the) == :is_there_only_one
+  expect diagnose(suns, :the, true) == :situation
+  expect diagnose(suns, :the, false) == :slip
+}
