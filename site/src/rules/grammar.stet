@@ -1,4 +1,5 @@
 // Works out which articles a gap accepts, from the lines that are shown before it.
+import json { Json }
 import ./places { Place, has_only_one, usually_has }
 import ./story { Article, Gap, Line, a_or_an }
 import ./words { Kind, Noun }
@@ -68,6 +69,7 @@ pub fn Reason.allows(self, article: Article) -> Bool {
 
 // A gap, with all that the pupil can read before it.
 pub data Puzzle { opening: List<Line>, gap: Gap }
+pub Puzzle is Json
 
 pub fn Puzzle.noun(self) -> Noun { @gap.phrase.noun }
 

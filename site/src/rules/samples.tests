@@ -16,11 +16,20 @@ pub fn has_one(noun: Noun) -> Line {
 
 pub fn has_three(noun: Noun) -> Line { Line { frame: frame("Olia has"), topic: :three(noun) } }
 
+fn gap(words: Str, phrase: Phrase, takes_part: Bool) -> Gap {
+  stand_in = Phrase { noun: :hat }
+  Gap { frame: frame(words), phrase, takes_part, lead_in: frame("Olia finds"), stand_in }
+}
+
 pub fn drops(take opening: List<Line>, noun: Noun, adjective: Adjective? = none) -> Puzzle {
-  Puzzle { opening, gap: Gap { frame: frame("Olia drops"), phrase: Phrase { noun, adjective } } }
+  Puzzle { opening, gap: gap("Olia drops", Phrase { noun, adjective }, false) }
 }
 
 pub fn spills(take opening: List<Line>, noun: Noun) -> Puzzle {
-  gap = Gap { frame: frame("Olia spills"), phrase: Phrase { noun }, takes_part: true }
-  Puzzle { opening, gap }
+  Puzzle { opening, gap: gap("Olia spills", Phrase { noun }, true) }
+}
+
+// The puzzle as running text, with its gap filled in.
+pub fn read_out(puzzle: Puzzle) -> Text {
+  (puzzle.opening + [puzzle.gap.filled(puzzle.best_answer())]).map(line => line.text()).join(" ")
 }

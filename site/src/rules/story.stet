@@ -69,6 +69,10 @@ pub data Gap {
   phrase: Phrase,
   // Whether the verb can apply to just some of the stuff, as "spill" can.
   takes_part: Bool = false,
+  // To rewrite the story: a sentence that can come before this one and bring a thing in, and
+  // something else that would make sense there.
+  lead_in: Frame,
+  stand_in: Phrase? = none,
 }
 
 pub fn Gap.filled(self, article: Article) -> Line {

@@ -1,0 +1,85 @@
+// Rewrites a story's opening so that the same sentence needs a different article.
+import json { Json }
+import ./grammar { Puzzle, standing }
+import ./marking { verdict }
+import ./story { Article, Gap, Line, a_or_an }
+import ./words { Phrase }
+
+fn answers_differ(first: Puzzle, second: Puzzle) -> Bool {
+  first.accepts(:the) != second.accepts(:the)
+    or first.accepts(:nothing) != second.accepts(:nothing)
+    or first.accepts(:a) != second.accepts(:a)
+    or first.accepts(:an) != second.accepts(:an)
+}
+
+// One sentence after two openings.
+pub type Contrast { pub readonly told: Puzzle, pub readonly retold: Puzzle }
+  claim @told.gap == @retold.gap
+  claim answers_differ(@told, @retold)
+
+pub Contrast is Json
+
+pub fn Contrast.reversed(self) -> Contrast { Contrast { told: @retold, retold: @told } }
+
+// Leaves out the lines that have no bearing on the gap.
+fn excerpt(puzzle: Puzzle) -> Puzzle {
+  claim result.gap == puzzle.gap and result.reason() == puzzle.reason()
+
+  opening = puzzle.opening.filter(line => line.is_setting() or line.mentions(puzzle.noun()))
+  Puzzle { opening, gap: puzzle.gap }
+}
+
+fn with_thing_known(setting: [Line], gap: Gap) -> Puzzle {
+  Puzzle { opening: setting + [Line { frame: gap.lead_in, topic: :one(gap.phrase) }], gap }
+}
+
+// Something else is brought in instead, to show that being the second sentence isn't what matters.
+fn with_thing_unknown(setting: [Line], gap: Gap) -> Puzzle {
+  noun = gap.phrase.noun
+  from_setting = standing(setting, noun)
+  if from_setting == :only_one {
+    return Puzzle { opening: [Line { frame: gap.lead_in, topic: :three(noun) }], gap }
+  }
+
+  var opening: List<Line> = if from_setting == :new { setting } else { [] }
+  if gap.stand_in is some(other) and other.noun != noun {
+    opening.push(Line { frame: gap.lead_in, topic: :one(other) })
+  }
+
+  Puzzle { opening, gap }
+}
+
+pub fn contrast(puzzle: Puzzle) -> Contrast {
+  claim result.told.gap == puzzle.gap and result.told.reason() == puzzle.reason()
+
+  // A wrong choice becomes the right one, unless no story could make it fit the noun.
+  claim every choice: Article {
+    if verdict(puzzle, choice) == :miss and could_ever_fit(puzzle.gap.phrase, choice) {
+      result.retold.reason().allows(choice)
+    }
+  }
+
+  setting = puzzle.opening.filter(line => line.is_setting())
+  known = with_thing_known(setting, puzzle.gap)
+  is_known_already =
+    puzzle.standing() is :mentioned | :only_one or not answers_differ(puzzle, known)
+  retold = if is_known_already { with_thing_unknown(setting, puzzle.gap) } else { known }
+  Contrast { told: excerpt(puzzle), retold }
+}
+
+spec fn could_ever_fit(phrase: Phrase, choice: Article) -> Bool {
+  match choice {
+    :a | :an => phrase.noun.kind != :uncountable
+    :nothing => phrase.noun.kind is :uncountable | :either
+    :the => true
+  }
+}
+
+// The same noun behind a different first word, which swaps "a" and "an".
+pub fn sound_twin(phrase: Phrase) -> Phrase {
+  claim result.noun == phrase.noun and a_or_an(result) != a_or_an(phrase)
+
+  bare = Phrase { noun: phrase.noun }
+  if a_or_an(bare) != a_or_an(phrase) { return bare }
+  Phrase { noun: phrase.noun, adjective: if a_or_an(phrase) == :an { :nice } else { :amazing } }
+}
