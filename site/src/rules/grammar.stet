@@ -32,17 +32,16 @@ pub fn standing(opening: [Line], noun: Noun) -> Standing {
 }
 
 // Why a gap takes what it does. Where a row has two, both are natural and both count.
-pub table Reason         | takes_a: Bool | takes_the: Bool | takes_nothing: Bool {
-  new_thing              | true          | false           | false
-  new_stuff              | false         | false           | true
-  portion_or_stuff       | true          | false           | true
-  mentioned              | false         | true            | false
-  some_or_all            | false         | true            | true
-  one_of_three           | true          | false           | false
-  only_one               | false         | true            | false
-  usual_thing            | true          | true            | false
-  usual_stuff            | false         | true            | true
-  usual_portion_or_stuff | true          | true            | true
+pub table Reason   | takes_a: Bool | takes_the: Bool | takes_nothing: Bool {
+  new_thing        | true          | false           | false
+  new_stuff        | false         | false           | true
+  portion_or_stuff | true          | false           | true
+  mentioned        | false         | true            | false
+  some_or_all      | false         | true            | true
+  one_of_three     | true          | false           | false
+  only_one         | false         | true            | false
+  usual_thing      | true          | true            | false
+  usual_stuff      | false         | true            | true
 }
 
 table reason_for(standing: Standing, kind: Kind, takes_part: Bool) -> Reason {
@@ -50,7 +49,6 @@ table reason_for(standing: Standing, kind: Kind, takes_part: Bool) -> Reason {
   :mentioned    | :uncountable or :either | true => :some_or_all
   :mentioned    | _                       | _    => :mentioned
   :usual        | :uncountable            | _    => :usual_stuff
-  :usual        | :either                 | _    => :usual_portion_or_stuff
   :usual        | _                       | _    => :usual_thing
   _             | :uncountable            | _    => :new_stuff
   _             | :either                 | _    => :portion_or_stuff
