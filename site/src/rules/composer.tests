@@ -1,0 +1,65 @@
+import ./contrast { contrast }
+import ./grammar { Puzzle, Reason }
+import ./samples { read_out }
+
+const olia_and_emma = Cast { hero: :olia, friend: :emma }
+
+fn puzzles(place: Place, focus: Focus, seed: Int) -> List<Puzzle> {
+  var opening = List<Line>(), found = List<Puzzle>()
+  for beat in compose(place, olia_and_emma, focus, seed) {
+    opening.extend(beat.lines)
+    puzzle = Puzzle { opening, gap: beat.gap }
+    opening.push(beat.gap.filled(puzzle.best_answer()))
+    found.push(puzzle)
+  }
+
+  found
+}
+
+test "every story has something new, mentioned, unique and uncountable" (
+  place: Place,
+  focus: Focus,
+  seed: Int,
+) {
+  story = puzzles(place, focus, seed)
+  expect 5 <= story.size <= 8
+  expect story[0].opening[0].topic == :place(place)
+  expect story.any(puzzle => puzzle.standing() == :new)
+  expect story.any(puzzle => puzzle.standing() == :mentioned)
+  expect story.any(puzzle => puzzle.standing() == :only_one)
+  expect story.any(puzzle => puzzle.noun().kind.can_be_stuff())
+}
+
+test "every gap's rewrite has an opening, and shares no answer with a gap that has just one" (
+  place: Place,
+  focus: Focus,
+  seed: Int,
+) {
+  for puzzle in puzzles(place, focus, seed) {
+    retold = contrast(puzzle).retold
+    expect not retold.opening.is_empty()
+    expect not read_out(retold).has('[')
+    if puzzle.answers().size == 1 { expect not retold.accepts(puzzle.best_answer()) }
+  }
+}
+
+test "a story's focus adds practice in it" (place: Place, seed: Int) {
+  expect puzzles(place, :sounds, seed).any(puzzle => {
+    puzzle.gap.phrase.has_misleading_spelling() and puzzle.reason() == :new_thing
+  })
+
+  stuff = puzzles(place, :nouns, seed).filter(puzzle => puzzle.noun().kind.can_be_stuff())
+  expect Set.of(stuff.map(puzzle => puzzle.noun())).size >= 2
+  expect puzzles(place, :situations, seed).count(puzzle => puzzle.standing() == :mentioned) >= 2
+}
+
+test "every reason comes up within a few days" {
+  var seen = Set<Reason>()
+  for seed in 0..5 {
+    for place in Place.all {
+      for puzzle in puzzles(place, :anything, seed) { seen.add(puzzle.reason()) }
+    }
+  }
+
+  expect seen.size == Reason.all.size
+}
