@@ -1,10 +1,11 @@
 // Marks an answer, and after a miss finds out what the pupil misjudged.
 import json { Json }
 import ./grammar { Puzzle }
-import ./story { Article }
+import ./story { Article, a_or_an }
 
 // `wrong_sound` is "a" for "an" or the reverse, in a gap where one of the two does belong.
 pub type Verdict = right | wrong_sound | miss
+pub Verdict is Json
 
 pub fn verdict(puzzle: Puzzle, choice: Article) -> Verdict {
   claim (result == :right) == puzzle.accepts(choice)
@@ -13,6 +14,18 @@ pub fn verdict(puzzle: Puzzle, choice: Article) -> Verdict {
 
   if puzzle.accepts(choice) { return :right }
   if puzzle.reason().allows(choice) { :wrong_sound } else { :miss }
+}
+
+// What's written in the gap once she has chosen. It's her own word whenever that's accepted.
+pub fn correction(puzzle: Puzzle, choice: Article) -> Article {
+  claim puzzle.accepts(result)
+  claim if puzzle.accepts(choice) { result == choice }
+
+  match verdict(puzzle, choice) {
+    :right => choice
+    :wrong_sound => a_or_an(puzzle.gap.phrase)
+    :miss => puzzle.best_answer()
+  }
 }
 
 // Whether the choice treats a thing as stuff, or stuff as a thing. Leaving out "the" before "sun"
