@@ -21,6 +21,16 @@ pub type Phase =
 
 pub Phase is Json
 
+pub fn Phase.choice(self) -> Article? {
+  match self {
+    :choosing => none
+    :marked(choice) | :questioned(choice) | :explained(choice, _) | :story_over(choice) => choice
+  }
+}
+
+// The answer is kept back during the question, since it would give the reply away.
+pub fn Phase.shows_answer(self) -> Bool { self is not :choosing | :questioned(_) }
+
 pub type Drill {
   pub readonly reading: Reading,
   pub readonly phase: Phase = :choosing,

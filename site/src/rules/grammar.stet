@@ -75,6 +75,15 @@ pub fn Puzzle.standing(self) -> Standing { standing(@opening, @noun()) }
 
 pub fn Puzzle.reason(self) -> Reason { reason_for(@standing(), @noun().kind, @gap.takes_part) }
 
+// Whether a line of the opening is one that makes the noun known.
+pub fn Puzzle.is_clue(self, line: Line) -> Bool {
+  match @standing() {
+    :mentioned | :one_of_three => line.mentions(@noun())
+    :only_one | :usual => line.is_setting() and @noun().kind != :unique
+    :new => false
+  }
+}
+
 pub fn Puzzle.accepts(self, article: Article) -> Bool {
   @reason().allows(article) and (not article.is_a_or_an() or article == a_or_an(@gap.phrase))
 }

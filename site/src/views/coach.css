@@ -1,0 +1,35 @@
+.response {
+  display: grid;
+  gap: 0.8rem;
+}
+
+.response:empty {
+  margin-top: -1rem;
+}
+
+.replies {
+  display: grid;
+  grid-template-columns: 1fr 1fr;
+  gap: 0.6rem;
+  margin-top: 0.3rem;
+}
+
+.replies button {
+  display: grid;
+  gap: 0;
+  height: auto;
+  min-height: 3.6rem;
+  align-content: center;
+  border: 2px solid var(--border);
+  background: var(--paper);
+  font-size: 1.2rem;
+  font-weight: 700;
+}
+
+.next {
+  justify-self: end;
+  min-width: 9rem;
+  min-height: 3rem;
+  font-size: 1.1rem;
+  scroll-margin: 1rem;
+}
