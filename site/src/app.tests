@@ -20,8 +20,7 @@ test "a right answer is explained, with the earlier mention highlighted" {
   answer(tab, ["an"])
   expect tab.count(css(".clue")) == 0
   tab.click("the")
-  expect coach_says(tab)
-    == ["Yes!", "The story has already told us about this apple. We know which, so it needs “the”."]
+  expect coach_says(tab) == ["Yes!", "We already know this apple: “the”."]
   expect tab.texts(css(".clue")) == ["an apple"]
 }
 
@@ -75,4 +74,43 @@ test "the Ukrainian help can be turned off, and stays off" {
   tab.click("Підказки українською")
   tab.reload()
   expect not tab.is_visible("яблуко") and tab.is_visible("apple")
+}
+
+test "after the question, the same sentence is shown with an opening that changes its answer" {
+  tab = open_tab("/")
+  tab.click("the")
+  tab.click("Yes")
+  expect tab.texts(css(".told li"))
+    == ["It is morning. Olia is in the kitchen.", "Olia washes the an apple."]
+  expect tab.texts(css(".told del")) == ["the"]
+  expect tab.texts(css(".retold li")) == [
+    "It is morning. Olia is in the kitchen.",
+    "Dad gives Olia an apple.",
+    "Olia washes the apple.",
+  ]
+  expect tab.texts(css(".because .english"))
+    == ["It’s new, and we can count it: “a” or “an”.", "We already know this apple: “the”."]
+}
+
+test "a unique thing is rewritten as one of three" {
+  tab = open_tab("/")
+  answer(tab, ["an", "the", "nothing", "the", "a", "a", "a"])
+  tab.click("a")
+  expect coach_says(tab)[1] == "Is there only one clock here?"
+  tab.click("No")
+  expect tab.texts(css(".retold li"))
+    == ["Olia is in a little shop with three clocks.", "Olia looks at a clock."]
+  expect tab.texts(css(".sketch")) == ["🕗", "🕗🕗🕗"]
+}
+
+test "an for a brings a tip about the sound, and no question" {
+  tab = open_tab("/")
+  answer(tab, ["an", "the", "nothing", "the"])
+  tab.click("an")
+  expect coach_says(tab)[1]
+    == "“uniform” starts with the consonant sound /j/, so we say “a”. Trust your ears, not the letter!"
+  expect tab.texts(css(".twins .words")) == ["a uniform", "an amazing uniform"]
+  expect tab.texts(css(".twins .sound")) == ["/j/ is a consonant", "/ə/ is a vowel"]
+  tab.click("Next")
+  expect story(tab)[5] == "Olia finds a uniform on her chair."
 }

@@ -2,7 +2,8 @@
 // "you", which would have to guess whether the pupil is a girl or a boy.
 import ./rules/grammar { Puzzle }
 import ./rules/marking { Cause, Question }
-import ./rules/story { Article }
+import ./rules/story { Article, a_or_an }
+import ./rules/words { Phrase }
 
 pub data Wording { english: Text, ukrainian: Text }
 
@@ -12,40 +13,35 @@ pub fn why(puzzle: Puzzle) -> Wording {
   word = puzzle.noun().word
   match puzzle.reason() {
     :new_thing => both(
-      "“{word}” is new in the story, and we can count it. So it needs “a” or “an”.",
-      "«{word}» з’являється вперше, і це можна порахувати. Тому потрібне a або an.",
+      "It’s new, and we can count it: “a” or “an”.",
+      "Це щось нове, і його можна порахувати: a або an.",
     )
     :new_stuff => both(
-      "“{word}” is new in the story, and we can’t count it. So it needs nothing.",
-      "«{word}» з’являється вперше, і англійською це не рахують. Тому артикля немає.",
+      "It’s new, and we can’t count it: nothing.",
+      "Це щось нове, і англійською його не рахують: без артикля.",
     )
     :portion_or_stuff => both(
-      "“{word}” isn’t known yet. It can be one portion, with “a” or “an”, or just some, with nothing.",
-      "«{word}» ще невідоме. Це або одна порція (a, an), або просто трохи (без артикля).",
+      "One portion of {word}: “a” or “an”. Just some: nothing.",
+      "Одна порція: a або an. Просто трохи: без артикля.",
     )
-    :mentioned => both(
-      "The story has already told us about this {word}. We know which, so it needs “the”.",
-      "Про «{word}» уже йшлося. Ми знаємо, про що саме мова, тому потрібне the.",
-    )
+    :mentioned =>
+      both("We already know this {word}: “the”.", "Ми вже знаємо, про що саме мова: the.")
     :some_or_all => both(
-      "We know this {word}. With “the” it’s all of it, and with nothing it’s just some.",
-      "Про «{word}» уже йшлося. З the — усе повністю, а без артикля — лише трохи.",
+      "All of this {word}: “the”. Just some of it: nothing.",
+      "Усе, про що вже йшлося: the. Лише трохи: без артикля.",
     )
     :one_of_three => both(
-      "There are three {puzzle.noun().plural()}, and we don’t know which this is. So it needs “a” or “an”.",
-      "Їх тут три, і ми не знаємо, про що саме мова. Тому потрібне a або an.",
+      "It’s one of three, and we don’t know which: “a” or “an”.",
+      "Це одне з трьох, і ми не знаємо, яке саме: a або an.",
     )
-    :only_one => both(
-      "There is only one {word} here. Everyone knows which, so it needs “the”.",
-      "Інших «{word}» тут немає, тож усі знають, про що мова. Тому потрібне the.",
-    )
+    :only_one => both("There is only one {word} here: “the”.", "Інших таких тут немає: the.")
     :usual_thing => both(
-      "We expect to find this here. It can be any {word}, or the usual one.",
-      "«{word}» тут зазвичай є. Можна мати на увазі будь-яке (a) або те саме, звичне (the).",
+      "Any {word}: “a”. The one that we expect here: “the”.",
+      "Будь-яке: a. Те, що зазвичай тут є: the.",
     )
     :usual_stuff => both(
-      "We expect to find this here. It can be just some {word}, or the usual {word}.",
-      "«{word}» тут зазвичай є. Це може бути просто трохи (без артикля) або те саме, звичне (the).",
+      "Just some {word}: nothing. The {word} that we expect here: “the”.",
+      "Просто трохи: без артикля. Те, що зазвичай тут є: the.",
     )
   }
 }
@@ -96,4 +92,25 @@ pub fn praise(puzzle: Puzzle, choice: Article) -> Wording {
   other = puzzle.answers().first_where(answer => answer != choice) else return both("Yes!", "Так!")
   in_ukrainian = if other == :nothing { "без артикля" } else { "з «{other.word}»" }
   both("Yes! And {quoted(other)} is right here too.", "Так! І {in_ukrainian} тут теж правильно.")
+}
+
+pub fn first_sound(phrase: Phrase) -> Wording {
+  (word, sound) = (phrase.first_word(), phrase.first_sound())
+  (kind, in_ukrainian) = if sound.is_vowel {
+    ("vowel", "голосного")
+  } else {
+    ("consonant", "приголосного")
+  }
+
+  article = a_or_an(phrase).word
+  var said = both(
+    "“{word}” starts with the {kind} sound /{sound.symbol}/, so we say “{article}”.",
+    "«{word}» починається з {in_ukrainian} звука [{sound.hint}], тому кажемо {article}.",
+  )
+  if phrase.has_misleading_spelling() {
+    said.english.add(" Trust your ears, not the letter!")
+    said.ukrainian.add(" Важить звук, а не літера!")
+  }
+
+  said
 }

@@ -23,7 +23,7 @@ pub fn Contrast.reversed(self) -> Contrast { Contrast { told: @retold, retold: @
 
 // Leaves out the lines that have no bearing on the gap.
 fn excerpt(puzzle: Puzzle) -> Puzzle {
-  claim result.gap == puzzle.gap and result.reason() == puzzle.reason()
+  claim result.gap == puzzle.gap and result.standing() == puzzle.standing()
 
   opening = puzzle.opening.filter(line => line.is_setting() or line.mentions(puzzle.noun()))
   Puzzle { opening, gap: puzzle.gap }
@@ -50,7 +50,7 @@ fn with_thing_unknown(setting: [Line], gap: Gap) -> Puzzle {
 }
 
 pub fn contrast(puzzle: Puzzle) -> Contrast {
-  claim result.told.gap == puzzle.gap and result.told.reason() == puzzle.reason()
+  claim result.told.gap == puzzle.gap and result.told.standing() == puzzle.standing()
 
   // A wrong choice becomes the right one, unless no story could make it fit the noun.
   claim every choice: Article {

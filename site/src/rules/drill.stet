@@ -3,6 +3,7 @@
 import json { Json }
 import ./cast { Cast, Friend, Hero }
 import ./composer { Focus }
+import ./contrast { Contrast, contrast }
 import ./grammar { Puzzle }
 import ./marking { diagnose, verdict }
 import ./places { Place }
@@ -51,6 +52,9 @@ pub fn Drill.new() -> Drill {
 }
 
 pub fn Drill.puzzle(self) -> read Puzzle { @reading.puzzle }
+
+// What she's shown if she misses this gap.
+pub fn Drill.contrast(self) -> Contrast { contrast(@puzzle()) }
 
 pub fn Drill.choose(edit self, choice: Article) {
   spec is_miss = verdict((old self).puzzle(), choice) == :miss

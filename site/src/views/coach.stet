@@ -1,28 +1,37 @@
 // The panel beside the story, which takes her answer and responds to it.
 import icons { Icon }
 import ../rules/grammar { Puzzle }
-import ../rules/marking { diagnose, question }
+import ../rules/marking { question }
 import ../rules/story { Article }
 import ../state
-import ../wording { ask, both, fact, finding, praise, why }
+import ../wording { ask, both, first_sound, praise, why }
 import ./choices { Choices }
+import ./rewrite { Rewrite }
 import ./say { Say }
+import ./sound_tip { SoundTip }
 
 pub view Coach() {
   puzzle = state.drill.puzzle()
   phase = state.drill.phase
 
   <section class="panel coach" aria-label="Coach">
-    <Choices puzzle={puzzle} chosen={phase.choice()} shows_answers={phase.shows_answer()}/>
+    if phase is not :explained(_, _) {
+      <Choices puzzle={puzzle} chosen={phase.choice()} shows_answers={phase.shows_answer()}/>
+    }
     <div class="response" aria-live="polite">
       match phase {
         :choosing | :story_over(_) => {}
-        :marked(choice) => <Praise puzzle={puzzle} choice={choice}/>
+        :marked(choice) if puzzle.accepts(choice) => <Praise puzzle={puzzle} choice={choice}/>
+        :marked(_) => <SoundTip phrase={puzzle.gap.phrase}/>
         :questioned(choice) => <Question puzzle={puzzle} choice={choice}/>
-        :explained(choice, reply) => <Explanation puzzle={puzzle} choice={choice} reply={reply}/>
+        :explained(choice, reply) => <Rewrite
+          contrast={state.drill.contrast()}
+          choice={choice}
+          reply={reply}
+        />
       }
     </div>
-    if phase.shows_answer() { <Next/> }
+    if phase.shows_answer() { <Next takes_focus={phase is :marked(_)}/> }
   </section>
 }
 
@@ -30,6 +39,7 @@ view Praise(puzzle: Puzzle, choice: Article) {
   <div class="note good">
     <h3><Say wording={praise(puzzle, choice)}/></h3>
     <p><Say wording={why(puzzle)}/></p>
+    if choice.is_a_or_an() { <p><Say wording={first_sound(puzzle.gap.phrase)}/></p> }
   </div>
 }
 
@@ -55,16 +65,9 @@ view Question(puzzle: Puzzle, choice: Article) {
   </div>
 }
 
-view Explanation(puzzle: Puzzle, choice: Article, reply: Bool) {
-  <div class="note">
-    <h3><Say wording={finding(diagnose(puzzle, choice, reply))}/></h3>
-    <p><Say wording={fact(question(puzzle, choice), puzzle)}/></p>
-    <p><Say wording={why(puzzle)}/></p>
-  </div>
-}
-
-pub view Next(label: Str = "Next") {
-  <button class="primary next" autofocus on.click={state.go_on()}>
+// A rewrite keeps the focus for itself, or a phone would scroll past it to this button.
+pub view Next(label: Str = "Next", takes_focus: Bool = true) {
+  <button class="primary next" autofocus={takes_focus} on.click={state.go_on()}>
     {label}
     <Icon name={icons.arrow_right}/>
   </button>

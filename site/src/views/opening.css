@@ -1,0 +1,38 @@
+.opening {
+  --current-line: transparent;
+  margin: 0;
+  padding: 0.5rem 0.4rem;
+  border: 2px solid var(--border);
+  border-radius: 1rem;
+  background: var(--paper);
+}
+
+figcaption {
+  display: flex;
+  flex-wrap: wrap;
+  align-items: center;
+  gap: 0 0.6rem;
+  min-height: 2rem;
+  margin: 0;
+  padding: 0 0.6rem;
+  color: var(--foreground);
+  font-size: 0.95rem;
+  font-weight: 700;
+}
+
+.sketch {
+  margin-left: auto;
+  font-size: 1.5rem;
+  line-height: 1;
+}
+
+.opening :global(.passage) {
+  --rule: 1.85em;
+  font-size: 1.08rem;
+}
+
+.opening .also {
+  padding: 0.3rem 0.7rem 0;
+  color: var(--muted-foreground);
+  font-size: 0.85rem;
+}

@@ -1,0 +1,37 @@
+// One side of a contrast: a short opening, a sketch of what it brings in, and the sentence.
+import ../rules/grammar { Puzzle }
+import ../rules/story { Article, Topic }
+import ../wording { Wording }
+import ./passage { Passage }
+import ./say { Say }
+
+pub view Opening(
+  title: Wording,
+  puzzle: Puzzle,
+  written: Article?,
+  struck: Article? = none,
+  ...figure,
+) {
+  <figure class="opening" ...>
+    <figcaption>
+      <Say wording={title}/>
+      <span class="sketch" aria-hidden="true">{sketch(puzzle)}</span>
+    </figcaption>
+    <Passage puzzle={puzzle} written={written} struck={struck} shows_clues={written is not none}/>
+    if written is some(article) and puzzle.answers().size > 1 {
+      <p class="also">
+        "Both are right here: " {puzzle.answers().map(answer => answer.name).join(" / ")}
+      </p>
+    }
+  </figure>
+}
+
+// Pictures of what the reader has in mind on reaching the gap.
+fn sketch(puzzle: Puzzle) -> Text {
+  latest = puzzle.opening.last_where(line => line.topic.noun() is not none)
+  if latest is some(line) and line.topic.noun() is some(noun) {
+    return noun.picture.repeat(if line.topic is :three(_) { 3 } else { 1 })
+  }
+
+  if puzzle.standing() == :new { "" } else { "{puzzle.noun().picture}" }
+}

@@ -1,0 +1,31 @@
+// After a miss: what she misjudged, and the same sentence after two openings.
+import ../rules/contrast { Contrast }
+import ../rules/marking { correction, diagnose, question }
+import ../rules/story { Article }
+import ../wording { both, fact, finding, why }
+import ./opening { Opening }
+import ./say { Say }
+
+pub view Rewrite(contrast: Contrast, choice: Article, reply: Bool) {
+  (told, retold) = (contrast.told, contrast.retold)
+
+  <div class="note" tabindex="-1" autofocus>
+    <h3><Say wording={finding(diagnose(told, choice, reply))}/></h3>
+    <p><Say wording={fact(question(told, choice), told)}/></p>
+  </div>
+  <Opening
+    class="told"
+    title={both("This story", "Ця історія")}
+    puzzle={told}
+    written={correction(told, choice)}
+    struck={choice}
+  />
+  <p class="because"><Say wording={why(told)}/></p>
+  <Opening
+    class="retold"
+    title={both("A different opening", "Інший початок")}
+    puzzle={retold}
+    written={correction(retold, choice)}
+  />
+  <p class="because"><Say wording={why(retold)}/></p>
+}
