@@ -4,10 +4,11 @@ import json { Json }
 import ./cast { Cast, Friend, Hero }
 import ./composer { Focus }
 import ./contrast { Contrast, contrast }
+import ./deck { Deck }
 import ./grammar { Puzzle }
 import ./marking { diagnose, verdict }
-import ./places { Place }
 import ./reading { Reading }
+import ./revisit { Revisit }
 import ./scores { Causes, Scores }
 import ./story { Article }
 
@@ -32,12 +33,18 @@ pub fn Phase.choice(self) -> Article? {
 // The answer is kept back during the question, since it would give the reply away.
 pub fn Phase.shows_answer(self) -> Bool { self is not :choosing | :questioned(_) }
 
+const max_revisits_between_stories = 3
+
 pub type Drill {
+  pub readonly day: Size = 1,
   pub readonly reading: Reading,
+  // While there's a revisit, it's what is on the page, and `reading` is the story that just ended.
+  pub readonly revisit: Revisit? = none,
+  pub readonly revisits_since_story: Int = 0,
+  pub readonly deck: Deck = Deck(),
   pub readonly phase: Phase = :choosing,
   pub readonly scores: Scores = Scores {},
   pub readonly causes: Causes = Causes {},
-  pub readonly stories_finished: Size = 0,
   // What tripped her last, which the next story has more of.
   pub readonly focus: Focus = :anything,
 }
@@ -51,10 +58,19 @@ pub fn Drill.new() -> Drill {
   Drill { reading: Reading(:kitchen, Cast { hero: :olia, friend: :emma }, :anything, first_seed) }
 }
 
-pub fn Drill.puzzle(self) -> read Puzzle { @reading.puzzle }
+pub fn Drill.puzzle(self) -> read Puzzle {
+  if @revisit is some(revisit) { revisit.puzzle() } else { @reading.puzzle }
+}
+
+// The deck's clock.
+pub fn Drill.gaps_answered(self) -> Int { @scores.meaning.tried }
 
 // What she's shown if she misses this gap.
-pub fn Drill.contrast(self) -> Contrast { contrast(@puzzle()) }
+pub fn Drill.contrast(self) -> Contrast {
+  claim result.told.gap == @puzzle().gap and result.told.standing() == @puzzle().standing()
+
+  if @revisit is some(revisit) { revisit.from_here() } else { contrast(@puzzle()) }
+}
 
 pub fn Drill.choose(edit self, choice: Article) {
   spec is_miss = verdict((old self).puzzle(), choice) == :miss
@@ -67,11 +83,23 @@ pub fn Drill.choose(edit self, choice: Article) {
 
   claim @puzzle() == (old self).puzzle()
 
+  // The contrast that a miss leads to is kept for later, whether or not she stays to see it.
+  claim if old @phase == :choosing and is_miss {
+    @deck.holds(@contrast()) or @deck.holds(@contrast().reversed())
+  }
+
   if @phase != :choosing { return }
   marked = verdict(@puzzle(), choice)
   @scores = @scores.after(@puzzle(), choice)
   @phase = if marked == :miss { :questioned(choice) } else { :marked(choice) }
   if marked == :wrong_sound { @focus = :sounds }
+
+  now = @gaps_answered()
+  match @revisit {
+    none => if marked == :miss { @deck.miss(@contrast(), now) }
+    some(revisit) if marked == :miss => @deck.miss(revisit.contrast, now)
+    some(revisit) => if revisit.is_second_half { @deck.pass(revisit.contrast, now) }
+  }
 }
 
 pub fn Drill.reply(edit self, reply: Bool) {
@@ -95,18 +123,28 @@ pub fn Drill.reply(edit self, reply: Bool) {
 pub fn Drill.go_on(edit self, seed: Int) {
   // Neither a gap nor a question can be skipped.
   claim if old @phase is :choosing | :questioned(_) { identical(self, old self) }
-  claim @scores == old @scores
+  claim @scores == old @scores and @deck == old @deck
+
+  // No new story begins straight after the last while a contrast is due.
+  claim if old @phase is :story_over(_) {
+    (@revisit is none) == @deck.cards.all(card => card.due > @gaps_answered())
+  }
 
   match copy @phase {
     :choosing | :questioned(_) => {}
-    :marked(choice) | :explained(choice, _) => @leave_gap(choice)
-    :story_over(_) => @begin_story(seed)
+    :marked(choice) | :explained(choice, _) if @revisit is none => @leave_gap(choice)
+    // A miss ends a revisit, since its explanation has shown both answers.
+    :explained(_, _) => @begin_next(seed)
+    :marked(_) => @leave_half(seed)
+    :story_over(_) => {
+      @revisits_since_story = 0
+      @begin_next(seed)
+    }
   }
 }
 
 fn Drill.leave_gap(edit self, choice: Article) {
   if @reading.to_come.is_empty() {
-    @stories_finished += 1
     @phase = :story_over(choice)
   } else {
     @reading.move_on(choice)
@@ -114,22 +152,33 @@ fn Drill.leave_gap(edit self, choice: Article) {
   }
 }
 
-// A day goes through the places in order, and has one hero.
-fn Drill.begin_story(edit self, seed: Int) {
-  day = @stories_finished / Place.all.size
-  place = Place.all[@stories_finished % Place.all.size]
-  cast = Cast {
-    hero: Hero.all[day % Hero.all.size],
-    friend: Friend.all[seed.floor_mod(Friend.all.size)],
+fn Drill.leave_half(edit self, seed: Int) {
+  if edit @revisit is some(revisit) and not revisit.is_second_half {
+    revisit.is_second_half = true
+    @phase = :choosing
+  } else {
+    @begin_next(seed)
   }
-
-  @reading = Reading(place, cast, @focus, seed)
-  @focus = :anything
-  @phase = :choosing
 }
 
-// The day of the story that's on the page, counting from 1.
-pub fn Drill.day(self) -> Int {
-  is_counted = @phase is :story_over(_)
-  (@stories_finished - Int(is_counted)) / Place.all.size + 1
+fn Drill.begin_next(edit self, seed: Int) {
+  @phase = :choosing
+  if @revisits_since_story < max_revisits_between_stories
+      and @deck.next_due(@gaps_answered()) is some(card) {
+    @revisit = Revisit { contrast: card.contrast, starts_retold: seed % 2 == 0 }
+    @revisits_since_story += 1
+  } else {
+    @revisit = none
+    @begin_story(seed)
+  }
+}
+
+// A day goes through the places in order, and has one hero.
+fn Drill.begin_story(edit self, seed: Int) {
+  place = @reading.place.next()
+  if place == :kitchen { @day += 1 }
+  hero = Hero.all[(@day - 1).floor_mod(Hero.all.size)]
+  friend = Friend.all[seed.floor_mod(Friend.all.size)]
+  @reading = Reading(place, Cast { hero, friend }, @focus, seed)
+  @focus = :anything
 }

@@ -13,7 +13,7 @@ test "a day goes through the six places, and the next has a new hero" {
   var drill = Drill(), visited = List<Text>()
   for _ in 0..7 {
     finish_story(edit drill)
-    visited.push("{drill.day()} {drill.reading.cast.hero.word} {drill.reading.place.word}")
+    visited.push("{drill.day} {drill.reading.cast.hero.word} {drill.reading.place.word}")
     drill.go_on(1)
   }
 
@@ -34,4 +34,52 @@ test "a miss waits for its question, and is counted once" {
   drill.reply(false)
   expect drill.causes == Causes { situation: 1 }
   expect drill.focus == :situations
+}
+
+fn miss(edit drill: Drill) {
+  puzzle = copy drill.puzzle()
+  drill.choose(Article.all.first_where(it => verdict(puzzle, it) == :miss) else panic("no miss"))
+  drill.reply(true)
+  drill.go_on(1)
+}
+
+test "no more than three contrasts come between two stories, and the oldest are first" {
+  var drill = Drill(), revisited = List<Text>()
+  while drill.phase is not :story_over(_) { miss(edit drill) }
+  drill.go_on(1)
+  while drill.revisit is not none {
+    revisited.push(drill.puzzle().noun().word)
+    answer_rightly(edit drill)
+  }
+
+  expect revisited == ["apple", "apple", "apple", "apple", "money", "money"]
+  expect drill.reading.place == :street and drill.deck.cards.size == 8
+}
+
+type Step = choose(Article) | reply(Bool) | go_on(Int)
+
+test "whatever she did before, every contrast that she was shown comes back, and can be learned" (
+  steps: List<Step>,
+) {
+  var drill = Drill(), shown = List<Contrast>()
+  for step in steps {
+    match step {
+      :choose(choice) => drill.choose(choice)
+      :reply(reply) => drill.reply(reply)
+      :go_on(seed) => drill.go_on(seed)
+    }
+
+    if drill.phase is :questioned(_) and drill.revisit is none { shown.push(drill.contrast()) }
+  }
+
+  expect drill.deck.learned > 0 or shown.all(contrast => drill.deck.holds(contrast))
+  var waiting = drill.deck.cards.map(card => card.contrast)
+  drill.reply(true)
+  for _ in 0..50 + 30 * waiting.size {
+    if drill.deck.cards.is_empty() { break }
+    if drill.revisit is some(revisit) { waiting.retain(contrast => contrast != revisit.contrast) }
+    answer_rightly(edit drill)
+  }
+
+  expect waiting.is_empty() and drill.deck.cards.is_empty()
 }

@@ -13,6 +13,8 @@ pub table Place | word: Str    | time: Str | title: Str  | translation: Str {
 
 pub Place is Json
 
+pub fn Place.next(self) -> Place { Place.all[(Int(self) + 1) % Place.all.size] }
+
 // Whether the place has just one of these, so that it's "the" from the start.
 pub table has_only_one(place: Place, noun: Noun) -> Bool {
   :kitchen or :classroom or :bedroom | :door         => true

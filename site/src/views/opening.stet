@@ -18,7 +18,7 @@ pub view Opening(
       <span class="sketch" aria-hidden="true">{sketch(puzzle)}</span>
     </figcaption>
     <Passage puzzle={puzzle} written={written} struck={struck} shows_clues={written is not none}/>
-    if written is some(article) and puzzle.answers().size > 1 {
+    if written is not none and puzzle.answers().size > 1 {
       <p class="also">
         "Both are right here: " {puzzle.answers().map(answer => answer.name).join(" / ")}
       </p>

@@ -1,0 +1,61 @@
+// The contrasts that are waiting to come back. Time is counted in gaps answered, so a pupil who
+// takes a week off returns to no more than she left.
+import json { Json }
+import ./contrast { Contrast }
+
+const wait_after_miss = 4
+const wait_after_pass = 15
+
+// A contrast has to be got right on two separate visits in a row.
+pub data Card { contrast: Contrast, due: Int, has_passed_once: Bool = false }
+
+pub type Deck { pub readonly cards: List<Card> = [], pub readonly learned: Int = 0 }
+
+pub Card is Json
+pub Deck is Json
+
+pub fn Deck.new() -> Deck { Deck {} }
+
+pub fn Deck.holds(self, contrast: Contrast) -> Bool {
+  @cards.any(card => card.contrast == contrast)
+}
+
+// Adds the contrast, or starts it over if it's here already.
+pub fn Deck.miss(edit self, contrast: Contrast, now: Int) {
+  claim @holds(contrast)
+  claim every card in @cards {
+    if card.contrast == contrast { card.due > now and not card.has_passed_once }
+  }
+
+  claim every card in old @cards { card.contrast == contrast or @cards.has(card) }
+  claim @learned == old @learned
+
+  @cards.retain(card => card.contrast != contrast)
+  @cards.push(Card { contrast, due: now + wait_after_miss })
+}
+
+pub fn Deck.pass(edit self, contrast: Contrast, now: Int) {
+  claim every card in old @cards { card.contrast == contrast or @cards.has(card) }
+  claim if (old self).holds(contrast) and not @holds(contrast) {
+    (old @cards).any(card => card.contrast == contrast and card.has_passed_once)
+  }
+
+  passed = copy @cards.first_where(card => card.contrast == contrast) else return
+  @cards.retain(card => card.contrast != contrast)
+  if passed.has_passed_once {
+    @learned += 1
+  } else {
+    @cards.push(Card { contrast, due: now + wait_after_pass, has_passed_once: true })
+  }
+}
+
+// The card that has been due for longest, so that none is put off for ever.
+pub fn Deck.next_due(self, now: Int) -> Card? {
+  claim (result is none) == @cards.all(card => card.due > now)
+  claim if result is some(found) {
+    @cards.has(found) and @cards.all(card => found.due <= card.due)
+  }
+
+  earliest = try @cards.min_by(card => card.due)
+  if earliest.due <= now { earliest } else { none }
+}
