@@ -16,6 +16,7 @@
   --margin-line: light-dark(#f2b3ac, #7d4a4a);
   --current-line: light-dark(#1d5fc20f, #8fb8ff17);
   --highlighter: light-dark(#ffe676, #6b5a12);
+  --gold: #f0b400;
   --right: light-dark(#1c7a43, #6fd69a);
   --wrong: light-dark(#bb3526, #ff9a8c);
   --lift: 0 1px 2px #4a38101f, 0 6px 20px #4a381014;
@@ -126,6 +127,11 @@ body {
 
 @keyframes appear {
   from { opacity: 0; translate: 0 0.4rem; }
+}
+
+@keyframes pop {
+  from { opacity: 0; scale: 0.2; }
+  70% { scale: 1.2; }
 }
 
 @media (prefers-reduced-motion: reduce) {

@@ -12,3 +12,10 @@ pub fn answer(tab: BrowserTab, choices: [Str]) {
     tab.click("Next")
   }
 }
+
+// Chooses wrongly, gives this reply to the question, and moves on.
+pub fn miss(tab: BrowserTab, choice: Str, reply: Str) {
+  tab.click(choice)
+  tab.click(reply)
+  tab.click("Next")
+}

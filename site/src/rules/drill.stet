@@ -6,32 +6,12 @@ import ./composer { Focus }
 import ./contrast { Contrast, contrast }
 import ./deck { Deck }
 import ./grammar { Puzzle }
-import ./marking { diagnose, verdict }
+import ./marking { correction, diagnose, verdict }
+import ./phase { Phase }
 import ./reading { Reading }
 import ./revisit { Revisit }
 import ./scores { Causes, Scores }
 import ./story { Article }
-
-pub type Phase =
-  | choosing
-  // Her choice was right, or wrong only in its sound.
-  | marked(Article)
-  // Her choice was a miss, and she has yet to reply to the question about it.
-  | questioned(Article)
-  | explained(Article, reply: Bool)
-  | story_over(last_choice: Article)
-
-pub Phase is Json
-
-pub fn Phase.choice(self) -> Article? {
-  match self {
-    :choosing => none
-    :marked(choice) | :questioned(choice) | :explained(choice, _) | :story_over(choice) => choice
-  }
-}
-
-// The answer is kept back during the question, since it would give the reply away.
-pub fn Phase.shows_answer(self) -> Bool { self is not :choosing | :questioned(_) }
 
 const max_revisits_between_stories = 3
 
@@ -98,7 +78,7 @@ pub fn Drill.choose(edit self, choice: Article) {
   match @revisit {
     none => if marked == :miss { @deck.miss(@contrast(), now) }
     some(revisit) if marked == :miss => @deck.miss(revisit.contrast, now)
-    some(revisit) => if revisit.is_second_half { @deck.pass(revisit.contrast, now) }
+    some(revisit) => if revisit.is_second_half() { @deck.pass(revisit.contrast, now) }
   }
 }
 
@@ -135,7 +115,7 @@ pub fn Drill.go_on(edit self, seed: Int) {
     :marked(choice) | :explained(choice, _) if @revisit is none => @leave_gap(choice)
     // A miss ends a revisit, since its explanation has shown both answers.
     :explained(_, _) => @begin_next(seed)
-    :marked(_) => @leave_half(seed)
+    :marked(choice) => @leave_half(choice, seed)
     :story_over(_) => {
       @revisits_since_story = 0
       @begin_next(seed)
@@ -152,9 +132,9 @@ fn Drill.leave_gap(edit self, choice: Article) {
   }
 }
 
-fn Drill.leave_half(edit self, seed: Int) {
-  if edit @revisit is some(revisit) and not revisit.is_second_half {
-    revisit.is_second_half = true
+fn Drill.leave_half(edit self, choice: Article, seed: Int) {
+  if edit @revisit is some(revisit) and not revisit.is_second_half() {
+    revisit.first_answer = correction(revisit.puzzle(), choice)
     @phase = :choosing
   } else {
     @begin_next(seed)

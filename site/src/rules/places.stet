@@ -2,13 +2,13 @@
 import json { Json }
 import ./words { Noun }
 
-pub table Place | word: Str    | time: Str | title: Str  | translation: Str {
-  kitchen       | "kitchen"    | "7:30"    | "Breakfast" | "Сніданок"
-  street        | "street"     | "8:20"    | "To school" | "До школи"
-  classroom     | "classroom"  | "9:00"    | "Lesson"    | "Урок"
-  canteen       | "canteen"    | "12:15"   | "Lunch"     | "Обід"
-  playground    | "playground" | "13:00"   | "Playtime"  | "Перерва"
-  bedroom       | "bedroom"    | "19:30"   | "Evening"   | "Вечір"
+pub table Place | word: Str    | time: Str | title: Str {
+  kitchen       | "kitchen"    | "7:30"    | "Breakfast"
+  street        | "street"     | "8:20"    | "To school"
+  classroom     | "classroom"  | "9:00"    | "Lesson"
+  canteen       | "canteen"    | "12:15"   | "Lunch"
+  playground    | "playground" | "13:00"   | "Playtime"
+  bedroom       | "bedroom"    | "19:30"   | "Evening"
 }
 
 pub Place is Json

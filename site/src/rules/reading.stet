@@ -24,7 +24,10 @@ pub fn Reading.new(place: Place, cast: Cast, focus: Focus, seed: Int) -> Reading
   Reading { place, cast, puzzle: Puzzle { opening: first.lines, gap: first.gap }, to_come: beats }
 }
 
-pub fn Reading.gap_count(self) -> Int { @verdicts.size + 1 + @to_come.size }
+// The verdicts so far, including the one on this answer to the current gap.
+pub fn Reading.verdicts_with(self, choice: Article) -> List<Verdict> {
+  @verdicts + [verdict(@puzzle, choice)]
+}
 
 // Writes her answer in the gap, corrected if need be, and shows the story up to the next one.
 pub fn Reading.move_on(edit self, choice: Article) {

@@ -2,20 +2,23 @@
 import json { Json }
 import ./contrast { Contrast }
 import ./grammar { Puzzle }
+import ./story { Article }
 
 // The order varies, so that she can't pass by remembering which answer came first.
-pub data Revisit { contrast: Contrast, starts_retold: Bool, is_second_half: Bool = false }
+pub data Revisit { contrast: Contrast, starts_retold: Bool, first_answer: Article? = none }
 pub Revisit is Json
+
+pub fn Revisit.is_second_half(self) -> Bool { @first_answer is not none }
 
 pub fn Revisit.half(self, is_second: Bool) -> read Puzzle {
   if @starts_retold == is_second { @contrast.told } else { @contrast.retold }
 }
 
-pub fn Revisit.puzzle(self) -> read Puzzle { @half(@is_second_half) }
+pub fn Revisit.puzzle(self) -> read Puzzle { @half(@is_second_half()) }
 
 // The contrast, with the half that she's on as its first side.
 pub fn Revisit.from_here(self) -> Contrast {
-  claim result.told == @puzzle() and result.retold == @half(not @is_second_half)
+  claim result.told == @puzzle() and result.retold == @half(not @is_second_half())
 
-  if @starts_retold == @is_second_half { @contrast } else { @contrast.reversed() }
+  if @starts_retold == @is_second_half() { @contrast } else { @contrast.reversed() }
 }

@@ -2,7 +2,11 @@
   display: grid;
   grid-template-columns: minmax(0, 1fr) minmax(0, 1fr);
   align-items: start;
-  gap: 1.25rem;
+  gap: 0.8rem 1.25rem;
+}
+
+.across {
+  grid-column: 1 / -1;
 }
 
 .notebook {

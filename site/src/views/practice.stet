@@ -1,29 +1,40 @@
-// The main screen: a story on one side and the coach on the other.
-import ../rules/marking { correction }
+// The main screen: something to read on one side, and the coach on the other.
+import ../rules/phase { Phase }
+import ../rules/reading { Reading }
 import ../state
 import ./coach { Coach }
+import ./day_trail { DayTrail }
 import ./passage { Passage }
+import ./revisit_page { RevisitPage }
+import ./story_end { StoryEnd }
 
 pub view Practice() {
+  (reading, phase) = (state.drill.reading, state.drill.phase)
+
   <div class="practice">
-    <Notebook/>
-    <Coach/>
+    <div class="across"><DayTrail day={state.drill.day} here={reading.place}/></div>
+    if state.drill.revisit is some(revisit) {
+      <RevisitPage revisit={revisit} phase={phase}/>
+    } else {
+      <Notebook key={reading.place} reading={reading} phase={phase}/>
+    }
+    if phase is :story_over(choice) {
+      <StoryEnd verdicts={reading.verdicts_with(choice)}/>
+    } else {
+      <Coach/>
+    }
   </div>
 }
 
-view Notebook() {
-  drill = state.drill
-  puzzle = drill.puzzle()
-  choice = drill.phase.choice()
-  shows_answer = drill.phase.shows_answer()
+view Notebook(reading: Reading, phase: Phase) {
+  puzzle = reading.puzzle
 
   <section class="notebook" aria-label="Story">
     <Passage
-      key={drill.reading.place}
       puzzle={puzzle}
-      written={if shows_answer { choice.map(chosen => correction(puzzle, chosen)) } else { none }}
-      struck={if choice is some(chosen) and not puzzle.accepts(chosen) { chosen } else { none }}
-      shows_clues={shows_answer}
+      written={phase.written(puzzle)}
+      struck={phase.struck(puzzle)}
+      shows_clues={phase is :marked(_) | :explained(_, _)}
     />
   </section>
 }

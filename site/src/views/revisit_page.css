@@ -1,0 +1,16 @@
+h2 {
+  font-size: 1.2rem;
+}
+
+.current {
+  border-color: var(--primary);
+}
+
+.waiting {
+  border-style: dashed;
+  opacity: 0.55;
+}
+
+.revisit :global(.passage) {
+  font-size: clamp(1.05rem, 2vw, 1.25rem);
+}
