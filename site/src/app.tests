@@ -1,5 +1,5 @@
 import test_tabs { css, open_tab }
-import ./pupil { answer, coach_says, story }
+import ./pupil { answer, coach_says, muddle_until, story }
 
 with test_tabs
 
@@ -113,4 +113,26 @@ test "an for a brings a tip about the sound, and no question" {
   expect tab.texts(css(".twins .sound")) == ["/j/ is a consonant", "/ə/ is a vowel"]
   tab.click("Next")
   expect story(tab)[5] == "Olia finds a uniform on her chair."
+}
+
+test "the picture shows what the story has introduced, and nothing ahead of it" {
+  tab = open_tab("/")
+  expect tab.attribute(css("svg.picture"), "aria-label")
+    == "The kitchen, with: window, milk, honey, clock, door"
+  expect tab.texts(css(".picture .tag")).is_empty()
+
+  answer(tab, ["an", "the"])
+  tab.click("a")
+  expect tab.texts(css(".picture .tag")) == ["apple"]
+  tab.click("No")
+  expect tab.texts(css(".picture .tag")) == ["apple", "money"]
+  expect tab.texts(css(".picture .emoji")) == ["🥛", "🍯", "🕗", "🍎", "💷"]
+}
+
+test "a whole day leads to the next, with a new hero" {
+  tab = open_tab("/")
+  for _ in 0..6 { muddle_until(tab, css(".story-end")) }
+  expect tab.is_visible("The end of the day!") and tab.is_visible("Day 1")
+  muddle_until(tab, css(".notebook"))
+  expect story(tab)[0] == "It is morning. Taras is in the kitchen." and tab.is_visible("Day 2")
 }

@@ -1,5 +1,5 @@
 // Ways for a page test to act as a pupil, and to read what she sees.
-import test_tabs { BrowserTab, css }
+import test_tabs { BrowserTab, css, role }
 
 pub fn story(tab: BrowserTab) -> List<Text> { tab.texts(css(".notebook li")) }
 
@@ -18,4 +18,16 @@ pub fn miss(tab: BrowserTab, choice: Str, reply: Str) {
   tab.click(choice)
   tab.click(reply)
   tab.click("Next")
+}
+
+// Takes one step, whatever the page is showing, always choosing "the".
+pub fn muddle_on(tab: BrowserTab) {
+  for label in ["Go on", "Next", "Yes", "the"] {
+    if tab.count(role(:button, label)) == 1 { return tab.click(label) }
+  }
+}
+
+pub fn muddle_until(tab: BrowserTab, target: Str) {
+  muddle_on(tab)
+  while tab.count(target) == 0 { muddle_on(tab) }
 }

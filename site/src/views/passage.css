@@ -1,5 +1,6 @@
 .passage {
   --rule: 2.15em;
+  min-height: calc(var(--least-lines, 0) * var(--rule));
   margin: 0;
   padding: 0;
   list-style: none;

@@ -9,13 +9,17 @@
   grid-column: 1 / -1;
 }
 
-.notebook {
-  --indent: 3rem;
-  position: relative;
-  padding: 0.5rem 0 1rem;
+.book {
   border-radius: var(--radius-panel);
   background: var(--paper);
   box-shadow: var(--lift);
+}
+
+.notebook {
+  --indent: 3rem;
+  --least-lines: 8;
+  position: relative;
+  padding: 0.5rem 0 1rem;
   font-size: 1.2rem;
 }
 
@@ -35,6 +39,7 @@
 
   .notebook {
     --indent: 1.7rem;
+    --least-lines: 0;
     font-size: 1.05rem;
   }
 }

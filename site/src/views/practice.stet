@@ -1,4 +1,5 @@
 // The main screen: something to read on one side, and the coach on the other.
+import ../picture/picture { Picture }
 import ../rules/phase { Phase }
 import ../rules/reading { Reading }
 import ../state
@@ -29,12 +30,15 @@ pub view Practice() {
 view Notebook(reading: Reading, phase: Phase) {
   puzzle = reading.puzzle
 
-  <section class="notebook" aria-label="Story">
-    <Passage
-      puzzle={puzzle}
-      written={phase.written(puzzle)}
-      struck={phase.struck(puzzle)}
-      shows_clues={phase is :marked(_) | :explained(_, _)}
-    />
+  <section class="book" aria-label="Story">
+    <Picture reading={reading} phase={phase}/>
+    <div class="notebook">
+      <Passage
+        puzzle={puzzle}
+        written={phase.written(puzzle)}
+        struck={phase.struck(puzzle)}
+        shows_clues={phase is :marked(_) | :explained(_, _)}
+      />
+    </div>
   </section>
 }
