@@ -75,6 +75,36 @@ body {
   font-size: 0.9rem;
 }
 
+.masthead [role="tablist"] {
+  margin-inline-end: auto;
+  font-weight: 600;
+}
+
+[role="tabpanel"] {
+  padding: 0;
+}
+
+.two-columns,
+.column {
+  display: grid;
+  grid-template-columns: minmax(0, 1fr);
+  align-items: start;
+  gap: 0.8rem 1.25rem;
+}
+
+@media (width > 56rem) {
+  .two-columns {
+    grid-template-columns: repeat(2, minmax(0, 1fr));
+  }
+}
+
+@media (width <= 56rem) {
+  .masthead [role="tablist"] {
+    order: 1;
+    width: 100%;
+  }
+}
+
 .panel {
   display: grid;
   grid-template-columns: minmax(0, 1fr);
@@ -87,6 +117,11 @@ body {
 
 .panel :is(h2, h3, p) {
   margin: 0;
+}
+
+.panel h2 {
+  font-size: 1.2rem;
+  text-wrap: pretty;
 }
 
 /* Something that the coach says. */
@@ -102,6 +137,7 @@ body {
 
 .note h3 {
   font-size: 1.15rem;
+  text-wrap: pretty;
 }
 
 .note.good {

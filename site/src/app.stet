@@ -1,26 +1,60 @@
+import widgets/dialog
+import widgets/tabs
 import ./state
 import ./views/practice { Practice }
+import ./views/progress { Progress }
+
+table Screen | label: Str {
+  story      | "Story"
+  progress   | "Progress"
+}
+
+var screen = Screen.story
 
 view Page() {
   <div class="page">
     <header class="masthead">
-      <h1>
-        <span class="article-a">"A,"</span>
-        " "
-        <span class="article-the">"The"</span>
-        " or "
-        <span class="article-nothing">"Nothing"</span>
-      </h1>
-      <label class="help-switch">
-        <input
-          type="checkbox"
-          role="switch"
-          checked={state.shows_ukrainian}
-          on.change={state.set_shows_ukrainian(checked)}
-        />
-        <span lang="uk">"Підказки українською"</span>
-      </label>
+      <Title/>
+      <tabs.Tabs
+        id="screens"
+        aria-label="Screens"
+        items={Screen.all}
+        selected={@screen}
+        on.select={@screen = value}
+      >
+        view label(tab) { {tab.label} }
+      </tabs.Tabs>
+      <HelpSwitch/>
     </header>
-    <main><Practice/></main>
+    <main>
+      <tabs.Panel id="screens">
+        match @screen {
+          :story => <Practice/>
+          :progress => <Progress/>
+        }
+      </tabs.Panel>
+    </main>
+    <dialog.ConfirmDialog/>
   </div>
+}
+
+view Title() {
+  <h1>
+    <span class="article-a">"A, "</span>
+    <span class="article-the">"The"</span>
+    " or "
+    <span class="article-nothing">"Nothing"</span>
+  </h1>
+}
+
+view HelpSwitch() {
+  <label class="help-switch">
+    <input
+      type="checkbox"
+      role="switch"
+      checked={state.shows_ukrainian}
+      on.change={state.set_shows_ukrainian(checked)}
+    />
+    <span lang="uk">"Українська"</span>
+  </label>
 }

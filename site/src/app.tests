@@ -71,7 +71,7 @@ test "a reload comes back to the question, and a second tab follows along" {
 test "the Ukrainian help can be turned off, and stays off" {
   tab = open_tab("/")
   expect tab.is_visible("яблуко")
-  tab.click("Підказки українською")
+  tab.click("Українська")
   tab.reload()
   expect not tab.is_visible("яблуко") and tab.is_visible("apple")
 }

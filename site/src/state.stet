@@ -19,3 +19,5 @@ pub fn go_on() {
   seed = Random.below(1_000_000_000)
   @saved.change(it => it.go_on(seed))
 }
+
+pub fn start_over() { @saved.set(Drill()) }

@@ -12,11 +12,6 @@
   min-height: 4rem;
 }
 
-h2 {
-  margin: 0;
-  font-size: 1.2rem;
-}
-
 .word-card {
   display: flex;
   align-items: center;

@@ -1,10 +1,3 @@
-.practice {
-  display: grid;
-  grid-template-columns: minmax(0, 1fr) minmax(0, 1fr);
-  align-items: start;
-  gap: 0.8rem 1.25rem;
-}
-
 .across {
   grid-column: 1 / -1;
 }
@@ -32,11 +25,6 @@
 }
 
 @media (max-width: 56rem) {
-  .practice {
-    grid-template-columns: minmax(0, 1fr);
-    gap: 0.75rem;
-  }
-
   .notebook {
     --indent: 1.7rem;
     --least-lines: 0;

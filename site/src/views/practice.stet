@@ -7,23 +7,27 @@ import ./coach { Coach }
 import ./day_trail { DayTrail }
 import ./passage { Passage }
 import ./revisit_page { RevisitPage }
+import ./skills { Skills }
 import ./story_end { StoryEnd }
 
 pub view Practice() {
   (reading, phase) = (state.drill.reading, state.drill.phase)
 
-  <div class="practice">
+  <div class="two-columns">
     <div class="across"><DayTrail day={state.drill.day} here={reading.place}/></div>
     if state.drill.revisit is some(revisit) {
       <RevisitPage revisit={revisit} phase={phase}/>
     } else {
       <Notebook key={reading.place} reading={reading} phase={phase}/>
     }
-    if phase is :story_over(choice) {
-      <StoryEnd verdicts={reading.verdicts_with(choice)}/>
-    } else {
-      <Coach/>
-    }
+    <div class="column">
+      if phase is :story_over(choice) {
+        <StoryEnd verdicts={reading.verdicts_with(choice)}/>
+      } else {
+        <Coach/>
+      }
+      <Skills/>
+    </div>
   </div>
 }
 

@@ -1,7 +1,3 @@
-h2 {
-  font-size: 1.2rem;
-}
-
 .current {
   border-color: var(--primary);
 }

@@ -4,7 +4,7 @@
   text-align: center;
 }
 
-h2 {
+.story-end h2 {
   font-size: 1.8rem;
 }
 
