@@ -11,6 +11,7 @@
   --font-story: "Iowan Old Style", Charter, Georgia, serif;
 
   --desk: light-dark(#f6efdf, #171a22);
+  --desk-line: light-dark(#e2d8bf, #333a49);
   --paper: light-dark(#fffefa, #232833);
   --ruling: light-dark(#d3e2f3, #39445a);
   --margin-line: light-dark(#f2b3ac, #7d4a4a);

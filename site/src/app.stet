@@ -3,9 +3,11 @@ import widgets/tabs
 import ./state
 import ./views/practice { Practice }
 import ./views/progress { Progress }
+import ./views/try_it { TryIt }
 
 table Screen | label: Str {
   story      | "Story"
+  try_it     | "Try it"
   progress   | "Progress"
 }
 
@@ -30,6 +32,7 @@ view Page() {
       <tabs.Panel id="screens">
         match @screen {
           :story => <Practice/>
+          :try_it => <TryIt/>
           :progress => <Progress/>
         }
       </tabs.Panel>

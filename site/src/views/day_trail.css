@@ -20,7 +20,7 @@ li {
   flex: 1;
   margin: 0;
   padding: 0.2rem 0.2rem 0;
-  border-top: 5px solid light-dark(#e2d8bf, #333a49);
+  border-top: 5px solid var(--desk-line);
   color: var(--muted-foreground);
 }
 

@@ -6,6 +6,7 @@ import ../state
 import ./coach { Coach }
 import ./day_trail { DayTrail }
 import ./passage { Passage }
+import ./reminder { Reminder }
 import ./revisit_page { RevisitPage }
 import ./skills { Skills }
 import ./story_end { StoryEnd }
@@ -27,6 +28,7 @@ pub view Practice() {
         <Coach/>
       }
       <Skills/>
+      if phase == :choosing { <Reminder/> }
     </div>
   </div>
 }

@@ -1,0 +1,33 @@
+// The whole method in three lines.
+import ../wording { both }
+import ./passage { Written }
+import ./say { Say }
+
+pub view Reminder() {
+  <section class="panel reminder" aria-label="How to choose">
+    <dl>
+      <dt><Written article={:the}/></dt>
+      <dd>
+        <Say
+          wording={both(
+            "We know which: it came before, or there’s only one.",
+            "Знаємо, яке саме: про це вже йшлося або воно єдине.",
+          )}
+        />
+      </dd>
+      <dt><Written article={:a}/> <Written article={:an}/></dt>
+      <dd>
+        <Say wording={both("It’s new, and we can count it.", "Щось нове, що можна порахувати.")}/>
+      </dd>
+      <dt><Written article={:nothing}/></dt>
+      <dd>
+        <Say
+          wording={both(
+            "It’s new, and we can’t count it.",
+            "Щось нове, чого не рахують: без артикля.",
+          )}
+        />
+      </dd>
+    </dl>
+  </section>
+}
