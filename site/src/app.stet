@@ -4,10 +4,12 @@ import ./state
 import ./views/practice { Practice }
 import ./views/progress { Progress }
 import ./views/try_it { TryIt }
+import ./views/word_list { WordList }
 
 table Screen | label: Str {
   story      | "Story"
   try_it     | "Try it"
+  words      | "Words"
   progress   | "Progress"
 }
 
@@ -33,6 +35,7 @@ view Page() {
         match @screen {
           :story => <Practice/>
           :try_it => <TryIt/>
+          :words => <WordList/>
           :progress => <Progress/>
         }
       </tabs.Panel>

@@ -1,4 +1,4 @@
-import test_tabs { css, open_tab }
+import test_tabs { css, open_tab, wait }
 import ./pupil { answer, coach_says, muddle_until, story }
 
 with test_tabs
@@ -135,4 +135,17 @@ test "a whole day leads to the next, with a new hero" {
   expect tab.is_visible("The end of the day!") and tab.is_visible("Day 1")
   muddle_until(tab, css(".notebook"))
   expect story(tab)[0] == "It is morning. Taras is in the kitchen." and tab.is_visible("Day 2")
+}
+
+test "the word list gives each word's kind and listed sound" {
+  tab = open_tab("/")
+  tab.click("Words")
+  tab.type(css("input[type=search]"), "hour")
+  wait(1s)
+  expect tab.texts(css("tbody td"))
+    == ["hourglass", "пісковий годинник", "countable", "/aʊ/ vowel", "an hourglass"]
+  tab.type(css("input[type=search]"), "useful")
+  wait(1s)
+  expect tab.texts(css("tbody td"))
+    == ["useful", "корисний", "adjective", "/j/ consonant", "a useful …"]
 }
