@@ -149,6 +149,19 @@ body {
   background: light-dark(#fff4c7, #403814);
 }
 
+/* A button's shortcut is shown in its corner, where there's likely to be a keyboard. */
+@media (hover: hover) and (width > 56rem) {
+  [data-key]:enabled::before {
+    content: attr(data-key) / "";
+    position: absolute;
+    top: 0.3rem;
+    left: 0.55rem;
+    font-size: 0.7rem;
+    line-height: 1;
+    opacity: 0.7;
+  }
+}
+
 .english,
 .ukrainian {
   display: block;

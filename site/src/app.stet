@@ -1,5 +1,6 @@
 import widgets/dialog
 import widgets/tabs
+import ./keys
 import ./state
 import ./views/practice { Practice }
 import ./views/progress { Progress }
@@ -16,7 +17,7 @@ table Screen | label: Str {
 var screen = Screen.story
 
 view Page() {
-  <div class="page">
+  <div class="page" on.keydown={if @screen == :story { keys.press(event) }}>
     <header class="masthead">
       <Title/>
       <tabs.Tabs

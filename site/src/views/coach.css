@@ -14,7 +14,8 @@
   margin-top: 0.3rem;
 }
 
-.replies button {
+.reply {
+  position: relative;
   display: grid;
   gap: 0;
   height: auto;

@@ -9,6 +9,7 @@ import ./choices { Choices }
 import ./rewrite { Rewrite }
 import ./say { Say }
 import ./sound_tip { SoundTip }
+import ./step_button { StepButton }
 
 pub view Coach() {
   puzzle = state.drill.puzzle()
@@ -55,20 +56,20 @@ view Question(puzzle: Puzzle, choice: Article) {
     </p>
     <h3><Say wording={ask(question(puzzle, choice), puzzle)}/></h3>
     <div class="replies">
-      <button aria-label="Yes" on.click={state.reply(true)}>
+      <StepButton class="reply" data-key="Y" aria-label="Yes" on.press={state.reply(true)}>
         <Say wording={both("Yes", "Так")}/>
-      </button>
-      <button aria-label="No" on.click={state.reply(false)}>
+      </StepButton>
+      <StepButton class="reply" data-key="N" aria-label="No" on.press={state.reply(false)}>
         <Say wording={both("No", "Ні")}/>
-      </button>
+      </StepButton>
     </div>
   </div>
 }
 
 // A rewrite keeps the focus for itself, or a phone would scroll past it to this button.
 pub view Next(label: Str = "Next", takes_focus: Bool = true) {
-  <button class="primary next" autofocus={takes_focus} on.click={state.go_on()}>
+  <StepButton class="primary next" autofocus={takes_focus} on.press={state.go_on()}>
     {label}
     <Icon name={icons.arrow_right}/>
-  </button>
+  </StepButton>
 }

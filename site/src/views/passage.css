@@ -17,6 +17,7 @@ li {
 
 .gapped {
   background: var(--current-line);
+  scroll-margin: 1.5rem;
 }
 
 .article,

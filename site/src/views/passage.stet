@@ -9,6 +9,7 @@ pub view Passage(
   written: Article?,
   struck: Article? = none,
   shows_clues: Bool = false,
+  gap_id: HtmlName? = none,
 ) {
   gap = puzzle.gap
 
@@ -16,7 +17,7 @@ pub view Passage(
     for i, line in puzzle.opening key i {
       <Told line={line} is_clue={shows_clues and puzzle.is_clue(line)}/>
     }
-    <li class="gapped" key={puzzle.opening.size}>
+    <li class="gapped" id={gap_id} key={puzzle.opening.size}>
       {gap.frame.before}
       if struck is some(wrong) { <del>{wrong.name}</del> " " }
       if written is some(article) {

@@ -31,3 +31,8 @@
     font-size: 1.05rem;
   }
 }
+
+.beside {
+  position: sticky;
+  top: 0.5rem;
+}

@@ -21,7 +21,7 @@ pub view Practice() {
     } else {
       <Notebook key={reading.place} reading={reading} phase={phase}/>
     }
-    <div class="column">
+    <div class="column beside">
       if phase is :story_over(choice) {
         <StoryEnd verdicts={reading.verdicts_with(choice)}/>
       } else {
@@ -34,12 +34,21 @@ pub view Practice() {
 }
 
 view Notebook(reading: Reading, phase: Phase) {
+  // On a short screen, a long story would otherwise push its gap out of sight.
+  task keep_gap_in_sight {
+    restart on reading.verdicts.size
+
+    await next_draw()
+    Window.scroll_into_view("gap")
+  }
+
   puzzle = reading.puzzle
 
   <section class="book" aria-label="Story">
     <Picture reading={reading} phase={phase}/>
     <div class="notebook">
       <Passage
+        gap_id="gap"
         puzzle={puzzle}
         written={phase.written(puzzle)}
         struck={phase.struck(puzzle)}

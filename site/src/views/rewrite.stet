@@ -2,6 +2,7 @@
 import ../rules/contrast { Contrast }
 import ../rules/marking { correction, diagnose, question }
 import ../rules/story { Article }
+import ../state
 import ../wording { both, fact, finding, why }
 import ./opening { Opening }
 import ./say { Say }
@@ -9,7 +10,12 @@ import ./say { Say }
 pub view Rewrite(contrast: Contrast, choice: Article, reply: Bool) {
   (told, retold) = (contrast.told, contrast.retold)
 
-  <div class="note" tabindex="-1" autofocus>
+  <div
+    class="note"
+    tabindex="-1"
+    autofocus
+    on.keydown.enter.prevent={if not event.repeat { state.go_on() }}
+  >
     <h3><Say wording={finding(diagnose(told, choice, reply))}/></h3>
     <p><Say wording={fact(question(told, choice), told)}/></p>
   </div>

@@ -1,0 +1,77 @@
+import test_tabs { BrowserTab, css, open_tab, wait }
+import ./pupil { answer, coach_says, story }
+
+with test_tabs
+
+fn meaning_score(tab: BrowserTab) -> Text { tab.texts(css(".skill .figure"))[0] }
+
+test "a story can be played from the keyboard" {
+  tab = open_tab("/")
+  for key in ["2", "enter", "1", "n"] { tab.press(key) }
+  expect coach_says(tab)[0] == "It was the situation."
+  for key in ["enter", "4", "enter", "3"] { tab.press(key) }
+  expect story(tab).last() == "Olia puts the money in her pocket."
+  expect meaning_score(tab) == "3 of 4 right"
+}
+
+test "keys that don't belong to the moment do nothing" {
+  tab = open_tab("/")
+  for key in ["y", "enter", "3", "2", "enter"] { tab.press(key) }
+  expect tab.is_visible("Has the story told us about this apple before?")
+  expect meaning_score(tab) == "0 of 1 right"
+}
+
+test "keys don't answer a story that's out of sight" {
+  tab = open_tab("/")
+  tab.click("Try it")
+  tab.press("2")
+  tab.click("Story")
+  expect meaning_score(tab) == "No answers yet"
+}
+
+test "holding Enter doesn't skip the end of a story, or a rewrite" {
+  tab = open_tab("/")
+  tab.click("the")
+  tab.focus("Yes")
+  tab.key_down("enter")
+  tab.key_repeat("enter")
+  tab.key_up("enter")
+  expect tab.count(css(".retold")) == 1
+
+  tab.click("Next")
+  answer(tab, ["the", "nothing", "the", "a", "a", "a"])
+  tab.click("the")
+  tab.key_down("enter")
+  tab.key_repeat("enter")
+  expect tab.is_visible("The end!")
+}
+
+test "a double click counts once" {
+  tab = open_tab("/")
+  tab.double_click("an")
+  expect meaning_score(tab) == "1 of 1 right"
+  tab.double_click("Next")
+  expect meaning_score(tab) == "1 of 1 right" and story(tab).size == 3
+}
+
+test "the last gap of a story and its buttons are in sight on a small screen" {
+  (width, height) = each((360, 640), (1280, 560))
+  tab = open_tab("/")
+  tab.resize(width, height)
+  answer(tab, ["an", "the", "nothing", "the", "a", "a", "a"])
+  wait(1s)
+  for target in [css("#gap"), css(".tiles")] {
+    box = tab.bounding_box(target)
+    expect box.y >= 0.0 and box.y + box.height <= F64(height)
+  }
+
+  for screen in ["Story", "Try it", "Words", "Progress"] {
+    tab.click(screen)
+    expect not tab.overflows_horizontally(css("html"))
+  }
+}
+
+test "random clicks and keys break nothing" {
+  set_time_limit(120s)
+  open_tab("/").run_random_steps(80)
+}

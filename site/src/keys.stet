@@ -1,0 +1,27 @@
+// The keyboard's shortcuts for the story screen.
+import widgets/shortcuts { Command, Listener }
+import ./rules/story { Article }
+import ./state
+
+type Action = choose(Article) | reply(Bool)
+
+const commands: List<Command<Action>> = [
+  Command { id: :choose(:a), label: "a", keys: "1" },
+  Command { id: :choose(:an), label: "an", keys: "2" },
+  Command { id: :choose(:the), label: "the", keys: "3" },
+  Command { id: :choose(:nothing), label: "nothing", keys: "4" },
+  Command { id: :reply(true), label: "Yes", keys: "y" },
+  Command { id: :reply(false), label: "No", keys: "n" },
+]
+
+var listener = Listener()
+
+// A key that's held down mustn't answer the next gap too.
+pub fn press(event: KeyEvent) {
+  if event.repeat { return }
+  match @listener.press(event, commands) {
+    some(:choose(article)) => state.choose(article)
+    some(:reply(is_yes)) => state.reply(is_yes)
+    none => {}
+  }
+}
