@@ -6,6 +6,9 @@ import ./views/practice { Practice }
 import ./views/progress { Progress }
 import ./views/try_it { TryIt }
 import ./views/word_list { WordList }
+import ./voice { BrowserVoice, Voice }
+
+with Voice = BrowserVoice {}
 
 table Screen | label: Str {
   story      | "Story"

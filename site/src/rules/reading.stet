@@ -29,6 +29,12 @@ pub fn Reading.verdicts_with(self, choice: Article) -> List<Verdict> {
   @verdicts + [verdict(@puzzle, choice)]
 }
 
+// The story so far as running text, with this answer in the current gap, corrected if need be.
+pub fn Reading.text_with(self, choice: Article) -> Text {
+  lines = @puzzle.opening + [@puzzle.gap.filled(correction(@puzzle, choice))]
+  lines.map(line => line.text()).join(" ")
+}
+
 // Writes her answer in the gap, corrected if need be, and shows the story up to the next one.
 pub fn Reading.move_on(edit self, choice: Article) {
   require not @to_come.is_empty()

@@ -17,7 +17,7 @@
   align-items: center;
   gap: 0.6rem;
   margin: 0;
-  padding: 0.4rem 0.9rem 0.4rem 0.6rem;
+  padding: 0.4rem 0.6rem;
   border-radius: 1rem;
   background: var(--muted);
   line-height: 1.25;

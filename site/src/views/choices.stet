@@ -4,6 +4,7 @@ import ../rules/story { Article }
 import ../rules/words { Phrase }
 import ../state
 import ../wording { both }
+import ./listen { Listen }
 import ./say { Say, Ukrainian }
 import ./step_button { StepButton }
 
@@ -48,5 +49,6 @@ view WordCard(phrase: Phrase) {
         <Ukrainian text="{adjective.word} — {adjective.translation}"/>
       }
     </span>
+    <Listen text={phrase.text()}/>
   </p>
 }

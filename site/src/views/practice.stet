@@ -23,7 +23,7 @@ pub view Practice() {
     }
     <div class="column beside">
       if phase is :story_over(choice) {
-        <StoryEnd verdicts={reading.verdicts_with(choice)}/>
+        <StoryEnd reading={reading} last_choice={choice}/>
       } else {
         <Coach/>
       }

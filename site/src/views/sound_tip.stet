@@ -3,6 +3,7 @@ import ../rules/contrast { sound_twin }
 import ../rules/story { a_or_an }
 import ../rules/words { Phrase }
 import ../wording { both, first_sound }
+import ./listen { Listen }
 import ./passage { Written }
 import ./say { Say }
 
@@ -32,5 +33,6 @@ view Spoken(phrase: Phrase) {
     <span class="sound">
       "/{sound.symbol}/ is a " if sound.is_vowel { "vowel" } else { "consonant" }
     </span>
+    <Listen text="{a_or_an(phrase).word} {phrase.text()}"/>
   </li>
 }

@@ -1,13 +1,16 @@
 // How the story went, in place of the coach.
-import ../rules/marking { Verdict }
+import ../rules/reading { Reading }
+import ../rules/story { Article }
 import ../state
 import ../wording { Wording, both }
 import ./coach { Next }
+import ./listen { Listen }
 import ./say { Say }
 
-pub view StoryEnd(verdicts: [Verdict]) {
+pub view StoryEnd(reading: Reading, last_choice: Article) {
+  verdicts = reading.verdicts_with(last_choice)
   right = verdicts.count(marked => marked == :right)
-  is_day_over = state.drill.reading.place == :bedroom
+  is_day_over = reading.place == :bedroom
 
   <section class="panel story-end" aria-label="The end">
     <p class="stars" aria-hidden="true">
@@ -37,6 +40,7 @@ pub view StoryEnd(verdicts: [Verdict]) {
     if state.drill.deck.cards.size > 0 {
       <p class="result"><Say wording={coming_back(state.drill.deck.cards.size)}/></p>
     }
+    <Listen text={reading.text_with(last_choice)} label="Listen to the story"/>
     <Next label="Go on"/>
   </section>
 }
