@@ -10,9 +10,9 @@
   --font-heading: var(--font-sans);
   --font-story: "Iowan Old Style", Charter, Georgia, serif;
 
-  --desk: light-dark(#f6efdf, #171a22);
-  --desk-line: light-dark(#e2d8bf, #333a49);
-  --paper: light-dark(#fffefa, #232833);
+  --desk: light-dark(#f6efdf, #151311);
+  --desk-line: light-dark(#e2d8bf, #47413a);
+  --paper: light-dark(#fffefa, #23201c);
   --ruling: light-dark(#d3e2f3, #39445a);
   --margin-line: light-dark(#f2b3ac, #7d4a4a);
   --current-line: light-dark(#1d5fc20f, #8fb8ff17);
@@ -60,6 +60,7 @@ body {
   align-items: center;
   justify-content: space-between;
   gap: 0.4rem 1.5rem;
+  scroll-margin: 1rem;
 }
 
 .masthead h1 {
@@ -168,7 +169,7 @@ body {
 }
 
 .ukrainian {
-  color: light-dark(#5c564c, #b9bcc6);
+  color: light-dark(#5c564c, #bfb9ae);
   font-family: var(--font-sans);
   font-size: 0.875rem;
   font-weight: 400;

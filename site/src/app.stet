@@ -21,7 +21,7 @@ var screen = Screen.story
 
 view Page() {
   <div class="page" on.keydown={if @screen == :story { keys.press(event) }}>
-    <header class="masthead">
+    <header class="masthead" id="top">
       <Title/>
       <tabs.Tabs
         id="screens"

@@ -1,5 +1,5 @@
 import test_tabs { BrowserTab, css, open_tab, wait }
-import ./pupil { answer, coach_says, story }
+import ./pupil { answer, coach_says, miss, story }
 
 with test_tabs
 
@@ -69,6 +69,17 @@ test "the last gap of a story and its buttons are in sight on a small screen" {
     tab.click(screen)
     expect not tab.overflows_horizontally(css("html"))
   }
+}
+
+test "on a phone, a revisit shows just the opening that she's answering" {
+  tab = open_tab("/")
+  tab.resize(360, 700)
+  miss(tab, "the", "Yes")
+  answer(tab, ["the", "nothing", "the", "a", "a", "a", "the"])
+  tab.click("Go on")
+  wait(1s)
+  expect tab.texts(css(".revisit .gapped")) == ["Olia washes ? apple."]
+  expect tab.bounding_box(css(".revisit")).y >= 0.0
 }
 
 test "random clicks and keys break nothing" {

@@ -42,6 +42,15 @@ pub fn Drill.puzzle(self) -> read Puzzle {
   if @revisit is some(revisit) { revisit.puzzle() } else { @reading.puzzle }
 }
 
+// Whether she's on the first gap of a story or of a revisit.
+pub fn Drill.is_at_a_beginning(self) -> Bool {
+  if @revisit is some(revisit) {
+    not revisit.is_second_half()
+  } else {
+    @reading.verdicts.is_empty()
+  }
+}
+
 // The deck's clock.
 pub fn Drill.gaps_answered(self) -> Int { @scores.meaning.tried }
 

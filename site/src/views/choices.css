@@ -21,9 +21,11 @@
   border-radius: 1rem;
   background: var(--muted);
   line-height: 1.25;
+  overflow-wrap: anywhere;
 }
 
 .picture {
+  flex: none;
   font-size: 2.1rem;
 }
 

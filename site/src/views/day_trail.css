@@ -38,7 +38,7 @@ li[aria-current] {
   font-weight: 400;
 }
 
-@media (max-width: 56rem) {
+@media (width <= 56rem) {
   li:not([aria-current]) span {
     position: absolute;
     clip-path: inset(50%);

@@ -1,5 +1,6 @@
 .opening {
   --current-line: transparent;
+  position: relative;
   margin: 0;
   padding: 0.5rem 0.4rem;
   border: 2px solid var(--border);
@@ -21,9 +22,17 @@ figcaption {
 }
 
 .sketch {
-  margin-left: auto;
+  position: absolute;
+  top: -0.8rem;
+  right: 1rem;
+  padding: 0 0.3rem;
+  background: var(--paper);
   font-size: 1.5rem;
   line-height: 1;
+}
+
+.sketch:empty {
+  display: none;
 }
 
 .opening :global(.passage) {

@@ -10,6 +10,7 @@ pub view Opening(
   puzzle: Puzzle,
   written: Article?,
   struck: Article? = none,
+  gap_id: HtmlName? = none,
   ...figure,
 ) {
   <figure class="opening" ...>
@@ -17,7 +18,13 @@ pub view Opening(
       <Say wording={title}/>
       <span class="sketch" aria-hidden="true">{sketch(puzzle)}</span>
     </figcaption>
-    <Passage puzzle={puzzle} written={written} struck={struck} shows_clues={written is not none}/>
+    <Passage
+      puzzle={puzzle}
+      written={written}
+      struck={struck}
+      gap_id={gap_id}
+      shows_clues={written is not none}
+    />
     if written is not none and puzzle.answers().size > 1 {
       <p class="also">
         "Both are right here: " {puzzle.answers().map(answer => answer.name).join(" / ")}

@@ -24,7 +24,7 @@
   border-left: 2px solid var(--margin-line);
 }
 
-@media (max-width: 56rem) {
+@media (width <= 56rem) {
   .notebook {
     --indent: 1.7rem;
     --least-lines: 0;

@@ -12,6 +12,16 @@ import ./skills { Skills }
 import ./story_end { StoryEnd }
 
 pub view Practice() {
+  // On a short screen, a long story would push its gap out of sight, and the next one would begin
+  // above the top of the window.
+  task keep_gap_in_sight {
+    restart on state.drill.puzzle()
+
+    await next_draw()
+    if state.drill.is_at_a_beginning() { Window.scroll_into_view("top") }
+    Window.scroll_into_view("gap")
+  }
+
   (reading, phase) = (state.drill.reading, state.drill.phase)
 
   <div class="two-columns">
@@ -34,14 +44,6 @@ pub view Practice() {
 }
 
 view Notebook(reading: Reading, phase: Phase) {
-  // On a short screen, a long story would otherwise push its gap out of sight.
-  task keep_gap_in_sight {
-    restart on reading.verdicts.size
-
-    await next_draw()
-    Window.scroll_into_view("gap")
-  }
-
   puzzle = reading.puzzle
 
   <section class="book" aria-label="Story">

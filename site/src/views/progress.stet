@@ -12,7 +12,7 @@ pub view Progress() {
     <div class="column">
       <Skills/>
       <Causes/>
-      <button class="ghost start-over" on.click={await ask_to_start_over()}>"Start over"</button>
+      <button class="start-over" on.click={await ask_to_start_over()}>"Start over"</button>
     </div>
     <Waiting/>
   </div>

@@ -22,6 +22,7 @@ pub view RevisitPage(revisit: Revisit, phase: Phase) {
     <Opening
       class={if is_second { "done" } else { "current" }}
       title={both("First opening", "Перший початок")}
+      gap_id={if is_second { none } else { "gap" }}
       puzzle={revisit.half(false)}
       written={if is_second { revisit.first_answer } else { written }}
       struck={if is_second { none } else { struck }}
@@ -29,6 +30,7 @@ pub view RevisitPage(revisit: Revisit, phase: Phase) {
     <Opening
       class={if is_second { "current" } else { "waiting" }}
       title={both("Second opening", "Другий початок")}
+      gap_id={if is_second { "gap" } else { none }}
       puzzle={revisit.half(true)}
       written={if is_second { written } else { none }}
       struck={if is_second { struck } else { none }}

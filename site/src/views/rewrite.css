@@ -1,5 +1,5 @@
 .because.because {
-  margin-top: -0.4rem;
+  margin-block: -0.4rem 0.3rem;
   padding: 0 1rem;
   font-size: 0.95rem;
 }

@@ -5,7 +5,7 @@
 
 .skill {
   display: grid;
-  align-content: space-between;
+  grid-template-rows: 1fr auto auto;
   gap: 0.35rem;
 }
 

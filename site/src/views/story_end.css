@@ -15,7 +15,7 @@
 
 .stars span {
   display: inline-block;
-  color: var(--border);
+  color: var(--desk-line);
   animation: pop 0.5s backwards;
 }
 
@@ -26,7 +26,7 @@
 /* Half a star, since the meaning was right. */
 .stars .wrong_sound {
   color: transparent;
-  background: linear-gradient(90deg, var(--gold) 50%, var(--border) 0) text;
+  background: linear-gradient(90deg, var(--gold) 50%, var(--desk-line) 0) text;
 }
 
 .result {

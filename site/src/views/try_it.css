@@ -36,6 +36,37 @@
   font-size: 1.15rem;
 }
 
+.result {
+  display: grid;
+  align-content: start;
+  gap: 0.6rem;
+  min-height: 12.5rem;
+}
+
+.result p {
+  padding-inline: 1rem;
+}
+
 .result :global(.passage) {
-  font-size: clamp(1.1rem, 2.2vw, 1.5rem);
+  font-size: clamp(1.1rem, 2.2vw, 1.6rem);
+}
+
+@media (width > 56rem) {
+  .try-it.try-it {
+    grid-template-columns: 2fr 3fr;
+    gap: 1.5rem;
+  }
+
+  h2,
+  .nouns {
+    grid-column: 1 / -1;
+  }
+
+  .nouns {
+    grid-template-columns: repeat(8, minmax(0, 1fr));
+  }
+
+  .starts {
+    grid-area: 3 / 1;
+  }
 }
