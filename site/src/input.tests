@@ -82,6 +82,16 @@ test "on a phone, a revisit shows just the opening that she's answering" {
   expect tab.bounding_box(css(".revisit")).y >= 0.0
 }
 
+test "the second click of a double click doesn't answer a gap that has moved under it" {
+  tab = open_tab("/")
+  tab.resize(375, 700)
+  miss(tab, "the", "Yes")
+  answer(tab, ["the", "nothing", "the", "a", "a", "a", "the"])
+  wait(1s)
+  tab.double_click("Go on")
+  expect meaning_score(tab) == "7 of 8 right"
+}
+
 test "random clicks and keys break nothing" {
   set_time_limit(120s)
   open_tab("/").run_random_steps(80)

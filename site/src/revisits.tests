@@ -46,6 +46,8 @@ test "the contrast comes back after the story, to be answered both ways" {
   expect apple_answer(tab) != first
   answer(tab, [apple_answer(tab)])
   expect tab.texts(css(".trail [aria-current]")) == ["8:20 To school"]
+  tab.click("Progress")
+  expect tab.texts(css(".cards .badge")) == ["1 of 2"]
 }
 
 test "a miss in a revisit gets its question and the same contrast" {
@@ -60,4 +62,6 @@ test "a miss in a revisit gets its question and the same contrast" {
   expect tab.count(css(".told li")) + tab.count(css(".retold li")) == 5
   tab.click("Next")
   expect tab.count(css(".revisit")) == 0
+  tab.click("Progress")
+  expect tab.texts(css(".cards .badge")) == ["0 of 2"]
 }

@@ -83,3 +83,21 @@ test "whatever she did before, every contrast that she was shown comes back, and
 
   expect waiting.is_empty() and drill.deck.cards.is_empty()
 }
+
+test "either opening of a revisit can come first" {
+  var drill = Drill()
+  miss(edit drill)
+  finish_story(edit drill)
+  (seed, first_answer) = each((0, Article.the), (1, Article.an))
+  drill.go_on(seed)
+  expect drill.puzzle().answers() == [first_answer]
+}
+
+test "the story after a slip of sound has a word whose spelling misleads" (seed: Int) {
+  var drill = Drill()
+  drill.choose(:a)
+  finish_story(edit drill)
+  drill.go_on(seed)
+  gaps = [drill.puzzle().gap] + drill.reading.to_come.map(beat => beat.gap)
+  expect gaps.any(gap => gap.phrase.has_misleading_spelling())
+}
