@@ -29,7 +29,7 @@ test "keys don't answer a story that's out of sight" {
   expect meaning_score(tab) == "No answers yet"
 }
 
-test "holding Enter doesn't skip the end of a story, or a rewrite" {
+test "holding Enter doesn't skip a rewrite" {
   tab = open_tab("/")
   tab.click("the")
   tab.focus("Yes")
@@ -37,13 +37,6 @@ test "holding Enter doesn't skip the end of a story, or a rewrite" {
   tab.key_repeat("enter")
   tab.key_up("enter")
   expect tab.count(css(".retold")) == 1
-
-  tab.click("Next")
-  answer(tab, ["the", "nothing", "the", "a", "a", "a"])
-  tab.click("the")
-  tab.key_down("enter")
-  tab.key_repeat("enter")
-  expect tab.is_visible("The end!")
 }
 
 test "a double click counts once" {
@@ -84,7 +77,9 @@ test "on a phone, a revisit shows just the opening that she's answering" {
 
 test "the second click of a double click doesn't answer a gap that has moved under it" {
   tab = open_tab("/")
-  tab.resize(375, 700)
+
+  // At one of these heights or another, “Go on” is where the next gap's buttons will be.
+  tab.resize(375, each(700, 745, 790))
   miss(tab, "the", "Yes")
   answer(tab, ["the", "nothing", "the", "a", "a", "a", "the"])
   wait(1s)

@@ -27,6 +27,7 @@ test "the progress screen counts each cause, and lists what will come back" {
   answer(tab, ["the"])
   tab.click("Progress")
   expect bars(tab) == ["1", "2", "0"]
+  expect tab.count(css(`.cause .bar div[style*="66%"]`)) == 1
   expect tab.texts(css(".totals")) == ["3 waiting, 0 learned"]
   expect tab.texts(css(".cards .sentence")) == [
     "Olia washes ___ apple.",

@@ -1,0 +1,33 @@
+import ./rules/marking { question }
+import ./rules/samples { drops, has_one, has_three, in_the, spills }
+
+fn told(puzzle: Puzzle, choice: Article) -> Text { fact(question(puzzle, choice), puzzle).english }
+
+test "the fact that she's told after her reply is true of the story" {
+  expect told(drops([], :rice), :a) == "We can’t count it: some rice, more rice."
+  expect told(drops([], :bus), :nothing) == "We can count it: one bus, two buses."
+  expect told(drops([], :key), :the) == "It wasn’t in the story before."
+  expect told(drops([has_one(:key)], :key), :a) == "It was in the story before."
+  expect told(drops([], :sun), :a) == "There is only one."
+  expect told(drops([has_three(:sun)], :sun), :the) == "There are three."
+}
+
+test "each explanation names just the articles that its gap accepts" {
+  puzzle = each(
+    drops([], :key),
+    drops([], :rice),
+    drops([], :cake),
+    drops([], :sun),
+    drops([has_one(:key)], :key),
+    spills([has_one(:rice)], :rice),
+    drops([has_three(:key)], :key),
+    drops([in_the(:street)], :bus),
+    drops([in_the(:canteen)], :salt),
+  )
+  for article in [Article.a, Article.the, Article.nothing] {
+    expect why(puzzle).english.contains(quoted(article)) == puzzle.accepts(article)
+  }
+
+  expect why(puzzle).ukrainian.contains("the") == puzzle.accepts(:the)
+  expect why(puzzle).ukrainian.contains("без артикля") == puzzle.accepts(:nothing)
+}
