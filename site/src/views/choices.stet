@@ -6,7 +6,6 @@ import ../state
 import ../wording { both }
 import ./listen { Listen }
 import ./say { Say, Ukrainian }
-import ./step_button { StepButton }
 
 // Once she has chosen, the buttons stay where they are, so a second click lands on nothing new.
 // They only show what's accepted when `shows_answers` says so.
@@ -24,16 +23,16 @@ pub view Choices(puzzle: Puzzle, chosen: Article?, shows_answers: Bool) {
     </div>
     <div class="tiles">
       for article in Article.all {
-        <StepButton
+        <button
           class="plain tile article-{article.name}"
           class.accepted={shows_answers and puzzle.accepts(article)}
           class.refused={chosen == some(article) and not puzzle.accepts(article)}
           data-key="{Int(article) + 1}"
           disabled={chosen is not none}
-          on.press={state.choose(article)}
+          on.click={state.choose(article)}
         >
           {article.name}
-        </StepButton>
+        </button>
       }
     </div>
   </div>

@@ -9,7 +9,6 @@ import ./choices { Choices }
 import ./rewrite { Rewrite }
 import ./say { Say }
 import ./sound_tip { SoundTip }
-import ./step_button { StepButton }
 
 pub view Coach() {
   puzzle = state.drill.puzzle()
@@ -56,20 +55,26 @@ view Question(puzzle: Puzzle, choice: Article) {
     </p>
     <h3><Say wording={ask(question(puzzle, choice), puzzle)}/></h3>
     <div class="replies">
-      <StepButton class="reply" data-key="Y" aria-label="Yes" on.press={state.reply(true)}>
+      <button class="reply" data-key="Y" aria-label="Yes" on.click={state.reply(true)}>
         <Say wording={both("Yes", "Так")}/>
-      </StepButton>
-      <StepButton class="reply" data-key="N" aria-label="No" on.press={state.reply(false)}>
+      </button>
+      <button class="reply" data-key="N" aria-label="No" on.click={state.reply(false)}>
         <Say wording={both("No", "Ні")}/>
-      </StepButton>
+      </button>
     </div>
   </div>
 }
 
 // A rewrite keeps the focus for itself, or a phone would scroll past it to this button.
+// One Next can follow another, so an Enter that's being held is ignored.
 pub view Next(label: Str = "Next", takes_focus: Bool = true) {
-  <StepButton class="primary next" autofocus={takes_focus} on.press={state.go_on()}>
+  <button
+    class="primary next"
+    autofocus={takes_focus}
+    on.click={state.go_on()}
+    on.keydown.enter={if event.repeat { event.prevent_default() }}
+  >
     {label}
     <Icon name={icons.arrow_right}/>
-  </StepButton>
+  </button>
 }
