@@ -50,8 +50,8 @@ fn outline(edit rng: Rng, focus: Focus) -> List<(Wish, Telling)> {
   [
     extra,
     (:stuff, if rng.chance(0.6) { :both_sentences } else { :first_only }),
-    (:countable, if rng.chance(0.3) { :one_of_three } else { :both_sentences }),
-    (:countable, :first_only),
+    (:countable, :both_sentences),
+    (:countable, if rng.chance(0.3) { :one_of_three } else { :first_only }),
   ]
 }
 
@@ -76,9 +76,9 @@ fn tell(cast: Cast, plot: Plot, thing: Phrase, stand_in: Phrase?, telling: Telli
     :after_lead_in => [
       Beat { lines: [Line { frame: lead_in, topic: :one(thing) }], gap: follow_up },
     ]
+    // There's no second sentence, since it could be about this one or either of the others.
     :one_of_three => [
       Beat { lines: [Line { frame: lead_in, topic: :three(thing.noun) }], gap: follow_up },
-      Beat { gap: second },
     ]
   }
 }

@@ -43,6 +43,18 @@ test "every gap's rewrite has an opening, and shares no answer with a gap that h
   }
 }
 
+test "once one of three has been picked out, the story doesn't come back to it" (
+  place: Place,
+  focus: Focus,
+  seed: Int,
+) {
+  for puzzle in puzzles(place, focus, seed) {
+    if puzzle.opening.any(line => line.topic == :three(puzzle.noun())) {
+      expect puzzle.standing() == :one_of_three
+    }
+  }
+}
+
 test "a story's focus adds practice in it" (place: Place, seed: Int) {
   expect puzzles(place, :sounds, seed).any(puzzle => {
     puzzle.gap.phrase.has_misleading_spelling() and puzzle.reason() == :new_thing
