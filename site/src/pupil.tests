@@ -1,5 +1,27 @@
 // Ways for a page test to act as a pupil, and to read what she sees.
-import test_tabs { BrowserTab, css, role }
+import json
+import test_tabs { BrowserTab, css, open_blank_tab, role }
+import ./rules/drill { Drill }
+
+pub fn open_saved(saved: Str) -> BrowserTab {
+  tab = open_blank_tab()
+  tab.store(:local, "drill", saved)
+  tab.visit("/")
+  tab
+}
+
+pub fn open_at(drill: Drill) -> BrowserTab { open_saved(json.encode(drill)) }
+
+// Answers rightly, away from the page, as far as the first new gap that's wanted.
+pub fn play_until(take drill: Drill, is_wanted: fn(Drill) -> Bool) -> Drill {
+  for seed in 0..100_000 {
+    if drill.phase == :choosing and is_wanted(drill) { return drill }
+    drill.choose(drill.puzzle().best_answer())
+    drill.go_on(seed)
+  }
+
+  panic("that gap never came")
+}
 
 pub fn story(tab: BrowserTab) -> List<Text> { tab.texts(css(".notebook li")) }
 

@@ -1,0 +1,104 @@
+// What a miss shows where one of its two openings makes two articles natural.
+import json
+import test_tabs { BrowserTab, css, open_tab }
+import ./pupil { answer, coach_says, open_at, open_saved, play_until, story }
+import ./rules/drill { Drill }
+
+with test_tabs
+
+// What the page's first version saved, after "nothing" and "Yes" at "Olia opens ? window".
+const old_save: [u8] = embed "old_saves/missed_window.json"
+
+fn miss_the_window() -> BrowserTab {
+  tab = open_tab("/")
+  answer(tab, ["an", "the", "nothing", "the", "a"])
+  tab.click("nothing")
+  tab.click("Yes")
+  tab
+}
+
+fn articles(tab: BrowserTab, part: Str) -> List<Text> { tab.texts(css("{part} .gapped .article")) }
+
+fn scores(tab: BrowserTab) -> List<Text> { tab.texts(css(".skill .figure")) }
+
+test "a missed window is a window in the story, and the window after a different opening" {
+  tab = miss_the_window()
+  expect tab.texts(css(".told li"))
+    == ["It is morning. Olia is in the kitchen.", "Olia opens nothing a window."]
+  expect tab.texts(css(".told .also")) == ["Both are right here: a / the"]
+  expect tab.texts(css(".retold li"))[1..]
+    == ["Someone points at a window.", "Olia opens the window."]
+  expect story(tab)[6] == "Olia opens nothing a window."
+  expect scores(tab) == ["5 of 6 right", "2 of 2 right"]
+  tab.click("Next")
+  expect story(tab)[6] == "Olia opens a window."
+}
+
+test "missed salt has no article in the canteen, and is the salt after a different opening" {
+  tab = open_at(play_until(Drill(), drill => drill.puzzle().noun() == :salt))
+  tab.click("a")
+  tab.click("No")
+  expect articles(tab, ".notebook") == ["–"] and articles(tab, ".told") == ["–"]
+  expect articles(tab, ".retold") == ["the"]
+}
+
+test "an old save opens with its scores, and its sentence waiting" {
+  tab = open_saved(old_save.utf8_lossy())
+  expect scores(tab) == ["5 of 6 right", "2 of 2 right"]
+  expect articles(tab, ".coach") == ["a", "the"] and articles(tab, ".notebook") == ["a"]
+  tab.click("Progress")
+  expect tab.texts(css(".totals")) == ["1 waiting, 0 learned"]
+  expect tab.texts(css(".cards .sentence")) == ["Olia opens ___ window."]
+}
+
+// The window's pair as it comes back, from a new miss and from an old save, in either order.
+fn window_revisit(starts_retold: Bool) -> BrowserTab {
+  saved = if each(true, false) {
+    old_save.utf8_lossy()
+  } else {
+    miss_the_window().stored(:local, "drill") else panic("nothing was saved")
+  }
+
+  var drill = play_until(json.decode<Drill>(saved), it => {
+    it.reading.place == :street and it.reading.to_come.is_empty()
+  })
+
+  drill.choose(drill.puzzle().best_answer())
+  drill.go_on(0)
+  drill.go_on(if starts_retold { 0 } else { 1 })
+  open_at(drill)
+}
+
+test "a miss on a revisit's first side shows both articles" {
+  (starts_retold, here, there) = each((false, "a", "the"), (true, "the", "a"))
+  tab = window_revisit(starts_retold)
+  tab.click("nothing")
+  tab.click("Yes")
+  expect articles(tab, ".coach") == [here, there] and articles(tab, ".revisit") == [here]
+  expect tab.texts(css(".coach .also")) == ["Both are right here: a / the"]
+}
+
+test "a miss on a revisit's second side shows both articles, whichever she put in the first" {
+  (starts_retold, first) = each((false, "a"), (false, "the"), (true, "the"))
+  (here, there) = if starts_retold { ("a", "the") } else { ("the", "a") }
+  tab = window_revisit(starts_retold)
+  answer(tab, [first])
+  tab.click("nothing")
+  expect articles(tab, ".revisit") == [first]
+  tab.click("Yes")
+  expect articles(tab, ".coach") == [here, there] and articles(tab, ".revisit") == [there, here]
+  expect tab.texts(css(".revisit .also")) == ["Both are right here: a / the"]
+}
+
+test "in a revisit, both natural articles count, and the page says so" {
+  (first, other) = each(("a", "the"), ("the", "a"))
+  tab = window_revisit(false)
+  tab.click(first)
+  expect coach_says(tab)[0] == "Yes! And “{other}” is right here too."
+  tab.click("Next")
+  tab.click("the")
+  expect articles(tab, ".revisit") == [first, "the"]
+  expect tab.texts(css(".revisit .also")) == ["Both are right here: a / the"]
+  tab.click("Progress")
+  expect tab.texts(css(".cards .badge")) == ["1 of 2"]
+}
