@@ -70,11 +70,19 @@ fn written_in(tab: BrowserTab, passage: Str) -> Text {
   tab.texts(css("{passage} .gapped .article"))[0].replace("–", "nothing")
 }
 
-fn check_rewrite(tab: BrowserTab, noun: Str, expected: [Text]) {
+fn check_rewrite(tab: BrowserTab, passage: Str, noun: Str, expected: [Text]) {
   retold = expected_in(tab, ".retold", noun)
   expect expected_in(tab, ".told", noun) == expected and retold != expected
   expect expected.has(written_in(tab, ".told")) and retold.has(written_in(tab, ".retold"))
   expect tab.texts(css(".told .gapped b")) == tab.texts(css(".retold .gapped b"))
+
+  written = written_in(tab, passage)
+  expect written_in(tab, ".told") == written and written_in(tab, ".retold") != written
+  if passage == ".notebook" { expect not retold.has(written) }
+  if tab.count(css(".revisit .done")) > 0 {
+    first = written_in(tab, ".revisit .done")
+    expect first != written and retold.has(first)
+  }
 }
 
 test "for two days, each gap accepts just what a reader of the screen would" {
@@ -91,7 +99,7 @@ test "for two days, each gap accepts just what a reader of the screen would" {
     if tab.count(css(".reply")) > 0 {
       expect not expected.has(tab.texts(css(".refused"))[0])
       tab.click(if rng.chance(0.5) { "Yes" } else { "No" })
-      check_rewrite(tab, noun, expected)
+      check_rewrite(tab, passage, noun, expected)
     } else {
       expect tab.texts(css(".accepted")) == expected
     }

@@ -43,6 +43,16 @@ test "every gap's rewrite has an opening, and shares no answer with a gap that h
   }
 }
 
+test "a verb that may take only some of the stuff comes after a mention of it" (
+  place: Place,
+  focus: Focus,
+  seed: Int,
+) {
+  for puzzle in puzzles(place, focus, seed) {
+    if puzzle.gap.takes_part { expect puzzle.standing() == :mentioned }
+  }
+}
+
 test "once one of three has been picked out, the story doesn't come back to it" (
   place: Place,
   focus: Focus,

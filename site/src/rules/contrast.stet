@@ -1,7 +1,7 @@
 // Rewrites a story's opening so that the same sentence needs a different article.
 import json { Json }
 import ./grammar { Puzzle, standing }
-import ./marking { verdict }
+import ./marking { correction, verdict }
 import ./story { Article, Gap, Line, a_or_an }
 import ./words { Phrase }
 
@@ -12,10 +12,18 @@ fn answers_differ(first: Puzzle, second: Puzzle) -> Bool {
     or first.accepts(:an) != second.accepts(:an)
 }
 
-// One sentence after two openings.
+// Whether every miss on one side leads to different articles being written in the two.
+fn a_miss_shows_a_change(missed: Puzzle, other: Puzzle) -> Bool {
+  Article.all.all(choice => {
+    verdict(missed, choice) != :miss or correction(missed, choice) != correction(other, choice)
+  })
+}
+
+// One sentence after two openings. In a revisit, she can miss either side.
 pub type Contrast { pub readonly told: Puzzle, pub readonly retold: Puzzle }
   claim @told.gap == @retold.gap
   claim answers_differ(@told, @retold)
+  claim a_miss_shows_a_change(@told, @retold) and a_miss_shows_a_change(@retold, @told)
 
 pub Contrast is Json
 
@@ -56,6 +64,15 @@ pub fn contrast(puzzle: Puzzle) -> Contrast {
   claim every choice: Article {
     if verdict(puzzle, choice) == :miss and could_ever_fit(puzzle.gap.phrase, choice) {
       result.retold.reason().allows(choice)
+    }
+  }
+
+  // The article that a miss puts in the story becomes a wrong one. No opening could do that for
+  // "spills rice" if the rice is new, so stories keep such verbs for stuff that's been mentioned.
+  claim every choice: Article {
+    if verdict(puzzle, choice) == :miss
+        and (not puzzle.gap.takes_part or puzzle.standing() == :mentioned) {
+      not result.retold.accepts(correction(puzzle, choice))
     }
   }
 

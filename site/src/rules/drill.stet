@@ -57,6 +57,9 @@ pub fn Drill.gaps_answered(self) -> Int { @scores.meaning.tried }
 // What she's shown if she misses this gap.
 pub fn Drill.contrast(self) -> Contrast {
   claim result.told.gap == @puzzle().gap and result.told.standing() == @puzzle().standing()
+  claim every choice: Article {
+    correction(result.told, choice) == correction(@puzzle(), choice)
+  }
 
   if @revisit is some(revisit) { revisit.from_here() } else { contrast(@puzzle()) }
 }

@@ -2,6 +2,8 @@
 import json { Json }
 import ./contrast { Contrast }
 import ./grammar { Puzzle }
+import ./marking { verdict }
+import ./phase { Phase }
 import ./story { Article }
 
 // The order varies, so that she can't pass by remembering which answer came first.
@@ -21,4 +23,16 @@ pub fn Revisit.from_here(self) -> Contrast {
   claim result.told == @puzzle() and result.retold == @half(not @is_second_half())
 
   if @starts_retold == @is_second_half() { @contrast } else { @contrast.reversed() }
+}
+
+// What's written in the first half's gap.
+pub fn Revisit.first_written(self, phase: Phase) -> Article? {
+  // Once a miss is explained, the two halves never show the same article.
+  claim if @is_second_half()
+      and phase is :explained(choice, _)
+      and verdict(@puzzle(), choice) == :miss {
+    result is not none and result != phase.written(@puzzle())
+  }
+
+  if @is_second_half() { @first_answer } else { phase.written(@puzzle()) }
 }

@@ -24,7 +24,7 @@ pub view RevisitPage(revisit: Revisit, phase: Phase) {
       title={both("First opening", "Перший початок")}
       gap_id={if is_second { none } else { "gap" }}
       puzzle={revisit.half(false)}
-      written={if is_second { revisit.first_answer } else { written }}
+      written={revisit.first_written(phase)}
       struck={if is_second { none } else { struck }}
     />
     <Opening
