@@ -94,7 +94,7 @@ pub fn Puzzle.answers(self) -> List<Article> {
   Article.all.filter(article => @accepts(article))
 }
 
-// The answer to write in a gap that was missed.
+// The likeliest of the accepted answers.
 pub fn Puzzle.best_answer(self) -> Article {
   claim @accepts(result)
 

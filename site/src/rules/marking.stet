@@ -24,7 +24,18 @@ pub fn correction(puzzle: Puzzle, choice: Article) -> Article {
   match verdict(puzzle, choice) {
     :right => choice
     :wrong_sound => a_or_an(puzzle.gap.phrase)
-    :miss => puzzle.best_answer()
+    :miss => answer_after_miss(puzzle)
+  }
+}
+
+// Of two natural articles, this is the one that the different opening makes wrong. For something
+// usual in the place, that opening mentions it first, and so leaves only "the".
+fn answer_after_miss(puzzle: Puzzle) -> Article {
+  match puzzle.reason() {
+    :usual_thing => a_or_an(puzzle.gap.phrase)
+    // "Spills salt" is right after a mention too, so there the opening drops the place instead.
+    :usual_stuff if not puzzle.gap.takes_part => :nothing
+    else => puzzle.best_answer()
   }
 }
 

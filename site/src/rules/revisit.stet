@@ -2,7 +2,7 @@
 import json { Json }
 import ./contrast { Contrast }
 import ./grammar { Puzzle }
-import ./marking { verdict }
+import ./marking { correction, verdict }
 import ./phase { Phase }
 import ./story { Article }
 
@@ -25,7 +25,8 @@ pub fn Revisit.from_here(self) -> Contrast {
   if @starts_retold == @is_second_half() { @contrast } else { @contrast.reversed() }
 }
 
-// What's written in the first half's gap.
+// What's written in the first half's gap. Her own answer stays, unless it would hide the contrast
+// after a miss in the second half. Then the other natural article takes its place.
 pub fn Revisit.first_written(self, phase: Phase) -> Article? {
   // Once a miss is explained, the two halves never show the same article.
   claim if @is_second_half()
@@ -34,5 +35,17 @@ pub fn Revisit.first_written(self, phase: Phase) -> Article? {
     result is not none and result != phase.written(@puzzle())
   }
 
-  if @is_second_half() { @first_answer } else { phase.written(@puzzle()) }
+  claim if @is_second_half() and result != @first_answer {
+    phase is :explained(_, _)
+      and phase.written(@puzzle()) == @first_answer
+      and result is some(article)
+      and @half(false).accepts(article)
+  }
+
+  own = @first_answer else return phase.written(@puzzle())
+  if phase is :explained(choice, _) and own == correction(@puzzle(), choice) {
+    correction(@half(false), choice)
+  } else {
+    own
+  }
 }
