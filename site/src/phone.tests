@@ -1,7 +1,10 @@
 // What a pupil on a phone can read, and can reach without scrolling. These run in Chromium.
+import json
+import random
 import test_tabs { BrowserTab, css, open_tab, wait }
 import ./pupil { open_at, play_until }
 import ./rules/drill { Drill }
+import ./rules/words { Noun, Phrase }
 
 with test_tabs
 
@@ -49,4 +52,64 @@ test "the longest words are whole on a small phone, with the gap and its buttons
   expect_whole_words(tab)
   expect_nothing_cut_off(tab)
   expect_gap_in_sight(tab)
+}
+
+// A gap for each phrase that the stories have.
+fn gaps_with_every_phrase() -> List<Drill> {
+  var found = Map<Phrase, Drill>(), drill = Drill()
+  for seed in 0..20_000 {
+    if not found.has(drill.puzzle().gap.phrase) { found[drill.puzzle().gap.phrase] = drill }
+    drill.choose(drill.puzzle().best_answer())
+    drill.go_on(seed)
+    if drill.phase != :choosing { drill.go_on(seed) }
+  }
+
+  expect Noun.all.all(noun => found.any((phrase, _) => phrase.noun == noun))
+  found.values()
+}
+
+test "every word on every card is whole, at any width" {
+  set_time_limit(5m)
+
+  // 897 is the narrowest that has two columns. Nothing fits in 160, so any word that could ever be
+  // broken is broken there, in more places than a space or a hyphen could hide.
+  (width, shows_ukrainian) = each((160, true), (320, true), (320, false), (430, true), (897, true))
+  tab = open_tab("/")
+  tab.resize(width, 640)
+  if not shows_ukrainian { tab.click("Українська") }
+  for drill in gaps_with_every_phrase() {
+    tab.store(:local, "drill", json.encode(drill))
+    expect tab.texts(css(".word-card b")) == [drill.puzzle().noun().word]
+    expect tab.count(css(".word-card > :is(.picture, button)")) == 2
+    expect_whole_words(tab)
+    if width >= 320 { expect_nothing_cut_off(tab) }
+  }
+}
+
+test "for a day on a small phone, each new gap and its buttons are in sight" {
+  set_time_limit(5m)
+  (seed, shows_ukrainian) = each((1, true), (2, false))
+  var rng = random.new(seed), second_sides = 0
+  tab = open_tab("/")
+  tab.resize(360, 640)
+  if not shows_ukrainian { tab.click("Українська") }
+  tab.reload()
+  while not tab.is_visible("Day 2") {
+    wait(1s)
+    expect_gap_in_sight(tab)
+    if rng.chance(0.2) {
+      tab.reload()
+      wait(1s)
+      expect_gap_in_sight(tab)
+    }
+
+    second_sides += tab.count(css(".revisit .done"))
+    tab.click(["a", "an", "the", "the", "nothing"][rng.below(5)])
+    wait(1s)
+    if tab.count(css(".reply")) > 0 { tab.click("Yes") }
+    tab.click("Next")
+    if tab.count(css(".story-end")) > 0 { tab.click("Go on") }
+  }
+
+  expect second_sides > 0
 }
