@@ -1,4 +1,4 @@
-import test_tabs { BrowserTab, css, open_tab, wait }
+import test_tabs { BrowserTab, becomes_true, css, open_tab, role, wait }
 import ./pupil { answer, coach_says, miss, story }
 
 with test_tabs
@@ -85,6 +85,20 @@ test "the second click of a double click doesn't answer a gap that has moved und
   wait(1s)
   tab.double_click("Go on")
   expect meaning_score(tab) == "7 of 8 right"
+}
+
+test "a button that rises under the pointer doesn't slip out from under it" {
+  tab = open_tab("/")
+  row = tab.bounding_box(css(".tiles"))
+  for label in ["a", "an", "the", "nothing"] {
+    resting = tab.bounding_box(role(:button, label))
+    tab.hover(label)
+    expect becomes_true(5s, () => tab.bounding_box(role(:button, label)).y == resting.y - 2.0)
+
+    // This is just inside where its bottom edge was.
+    tab.point_at(css(".tiles"), resting.x - row.x + resting.width / 2.0, row.height - 1.0)
+    expect tab.texts(css(".tile:hover")) == [label]
+  }
 }
 
 test "random clicks and keys break nothing" {
