@@ -56,6 +56,13 @@
   box-shadow: 0 6px 0 var(--ink);
 }
 
+/* A raised tile still covers where it was, or it would shake under a pointer at its bottom edge. */
+.tile:enabled:hover::after {
+  content: "";
+  position: absolute;
+  inset: 0 -2px -4px;
+}
+
 .tile:disabled {
   translate: 0 4px;
   box-shadow: none;
