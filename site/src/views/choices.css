@@ -6,22 +6,25 @@
 
 .heading {
   display: flex;
+  flex-wrap: wrap;
   align-items: center;
   justify-content: space-between;
-  gap: 1rem;
+  gap: 0.5rem 1rem;
   min-height: 4rem;
 }
 
+/* The card goes below the prompt if its longest word won't fit beside it. */
 .word-card {
   display: flex;
+  flex: 1 1 min-content;
   align-items: center;
   gap: 0.6rem;
+  max-width: max-content;
   margin: 0;
   padding: 0.4rem 0.6rem;
   border-radius: 1rem;
   background: var(--muted);
   line-height: 1.25;
-  overflow-wrap: anywhere;
 }
 
 .picture {
@@ -33,6 +36,7 @@
   display: grid;
   grid-template-columns: 1fr 1fr 1fr 1.5fr;
   gap: 0.6rem;
+  scroll-margin: 1rem;
 }
 
 .tile {

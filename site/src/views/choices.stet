@@ -21,7 +21,7 @@ pub view Choices(puzzle: Puzzle, chosen: Article?, shows_answers: Bool) {
       <h2 id="prompt"><Say wording={both("What goes in the gap?", "Що поставити у пропуск?")}/></h2>
       <WordCard phrase={puzzle.gap.phrase}/>
     </div>
-    <div class="tiles">
+    <div class="tiles" id="tiles">
       for article in Article.all {
         <button
           class="plain tile article-{article.name}"

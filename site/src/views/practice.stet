@@ -12,14 +12,25 @@ import ./skills { Skills }
 import ./story_end { StoryEnd }
 
 pub view Practice() {
-  // On a short screen, a long story would push its gap out of sight, and the next one would begin
-  // above the top of the window.
+  // On a short screen, a long story would push its gap or the buttons out of sight, and the next one
+  // would begin above the top of the window. The gap comes last, since it matters most.
+  fn show_gap() {
+    if state.drill.is_at_a_beginning() { Window.scroll_into_view("top") }
+    Window.scroll_into_view("tiles")
+    Window.scroll_into_view("gap")
+  }
+
   task keep_gap_in_sight {
     restart on state.drill.puzzle()
 
     await next_draw()
-    if state.drill.is_at_a_beginning() { Window.scroll_into_view("top") }
-    Window.scroll_into_view("gap")
+    show_gap()
+  }
+
+  // After a reload, the browser scrolls back to where she was, once the page has been drawn.
+  task show_gap_after_reload {
+    _ = await Window.next_frame()
+    if state.drill.phase == :choosing { show_gap() }
   }
 
   (reading, phase) = (state.drill.reading, state.drill.phase)
