@@ -113,3 +113,32 @@ test "for a day on a small phone, each new gap and its buttons are in sight" {
 
   expect second_sides > 0
 }
+
+// In any room, a clock's different opening is the same shop, so two pairs can share a side.
+fn misses_clocks_until_a_gap_repeats() -> (Drill, Drill) {
+  var drill = Drill()
+  for seed in 0..20_000 {
+    drill.choose(
+      if drill.puzzle().noun() == :clock { :nothing } else { drill.puzzle().best_answer() }
+    )
+    drill.reply(true)
+    before = copy drill
+    drill.go_on(seed / 3)
+    if before.revisit is not none and before.puzzle() == drill.puzzle() { return (before, drill) }
+  }
+
+  panic("no gap came twice in a row")
+}
+
+test "a revisit is in sight even if it begins with the very gap that she has just left" {
+  (before, after) = misses_clocks_until_a_gap_repeats()
+  tab = open_at(before)
+  tab.resize(360, 640)
+  wait(1s)
+  tab.hover("Next")
+
+  // Pressing Next would pick a side at random, so the step is taken for her.
+  tab.store(:local, "drill", json.encode(after))
+  wait(1s)
+  expect_gap_in_sight(tab)
+}
