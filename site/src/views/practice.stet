@@ -20,8 +20,9 @@ pub view Practice() {
     Window.scroll_into_view("gap")
   }
 
+  // Two contrasts can share a side, so a new revisit may begin with the same puzzle.
   task keep_gap_in_sight {
-    restart on state.drill.puzzle()
+    restart on state.drill.puzzle(), state.drill.revisit?.contrast
 
     await next_draw()
     show_gap()
