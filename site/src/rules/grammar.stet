@@ -136,3 +136,60 @@ pub proof fn follows_the_story(puzzle: Puzzle) {
 
   claim if not is_mentioned and not belongs_here { puzzle.accepts(:the) == (noun.kind == :unique) }
 }
+
+// The story is wherever its last line about a place has put it.
+spec fn is_set_in(opening: [Line], place: Place) -> Bool {
+  any i in 0..opening.size {
+    opening[i].topic == :place(place)
+      and every later in i + 1..opening.size { opening[later].topic is not :place(_) }
+  }
+}
+
+// A line has brought in three of the noun, and no later one has picked one out.
+spec fn is_among_three(opening: [Line], noun: Noun) -> Bool {
+  any i in 0..opening.size {
+    opening[i].topic == :three(noun)
+      and every later in i + 1..opening.size { opening[later].topic.noun() != some(noun) }
+  }
+}
+
+// What the lines above a gap make of its noun.
+pub proof fn the_lines_decide_the_standing(opening: [Line], noun: Noun) {
+  spec found = standing(opening, noun)
+  spec is_mentioned = opening.any(line => line.topic.noun() == some(noun))
+  spec is_only_one = noun.kind == :unique
+    or any place: Place { is_set_in(opening, place) and has_only_one(place, noun) }
+  spec is_usual = any place: Place { is_set_in(opening, place) and usually_has(place, noun) }
+
+  claim (found == :one_of_three) == is_among_three(opening, noun)
+  claim (found == :mentioned) == (is_mentioned and not is_among_three(opening, noun))
+  claim (found == :only_one) == (not is_mentioned and is_only_one)
+  claim (found == :usual) == (not is_mentioned and is_usual)
+}
+
+// What each standing accepts, and that it accepts nothing else.
+pub proof fn the_standing_decides_the_answers(puzzle: Puzzle) {
+  spec kind = puzzle.gap.phrase.noun.kind
+  spec is_counted = kind != :uncountable
+  spec is_stuff = kind is :uncountable | :either
+  spec accepted =
+    (puzzle.accepts(:a) or puzzle.accepts(:an), puzzle.accepts(:the), puzzle.accepts(:nothing))
+
+  claim accepted == match puzzle.standing() {
+    :new | :one_of_three => (is_counted, false, is_stuff)
+    :usual => (is_counted, true, is_stuff)
+    :only_one => (false, true, false)
+    :mentioned => (false, true, is_stuff and puzzle.gap.takes_part)
+  }
+}
+
+// Two articles count in just these three cases, and three never do.
+pub proof fn both_natural_articles_count(puzzle: Puzzle) {
+  spec kind = puzzle.gap.phrase.noun.kind
+  spec found = puzzle.standing()
+  spec is_portion = kind == :either and found is :new | :one_of_three
+  spec is_part = kind is :uncountable | :either and found == :mentioned and puzzle.gap.takes_part
+
+  claim Article.all.count(article => puzzle.accepts(article))
+    == if found == :usual or is_portion or is_part { 2 } else { 1 }
+}
