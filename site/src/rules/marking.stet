@@ -116,3 +116,43 @@ pub proof fn the_question_is_fair(puzzle: Puzzle, choice: Article, reply: Bool) 
   // Nobody is asked whether cake can be counted, to which both replies are true.
   claim if asked == :can_you_count_it { puzzle.noun().kind != :either }
 }
+
+// Which question a miss brings and what each reply shows, in terms of the word list and the lines.
+pub proof fn the_question_finds_the_cause(puzzle: Puzzle, choice: Article, reply: Bool) {
+  require verdict(puzzle, choice) == :miss
+
+  spec noun = puzzle.gap.phrase.noun
+  spec found = puzzle.standing()
+  spec asked = question(puzzle, choice)
+  spec counts_stuff = choice is :a | :an and noun.kind == :uncountable
+  spec bares_a_thing =
+    choice == :nothing and noun.kind is :countable | :unique and found != :only_one
+  spec is_known = found is :mentioned | :only_one
+
+  claim asked
+    == if counts_stuff or bares_a_thing {
+      Question.can_you_count_it
+    } else if found is :only_one | :one_of_three {
+      Question.is_there_only_one
+    } else {
+      Question.was_it_mentioned
+    }
+
+  // The page's own reply is the true one, and it's the reverse of what her choice supposed.
+  claim asked.true_reply(puzzle) == match asked {
+    :can_you_count_it => choice == :nothing
+    :was_it_mentioned | :is_there_only_one => choice != :the
+  }
+
+  claim if asked == :can_you_count_it { asked.true_reply(puzzle) == (noun.kind != :uncountable) }
+  claim if asked != :can_you_count_it { asked.true_reply(puzzle) == is_known }
+
+  claim diagnose(puzzle, choice, reply)
+    == if reply != asked.true_reply(puzzle) {
+      if asked == :can_you_count_it { Cause.noun } else { Cause.situation }
+    } else if asked == :can_you_count_it and is_known {
+      Cause.situation
+    } else {
+      Cause.slip
+    }
+}

@@ -26,11 +26,17 @@ pub fn Phase.choice(self) -> Article? {
 pub fn Phase.shows_answer(self) -> Bool { self is not :choosing | :questioned(_) }
 
 pub fn Phase.written(self, puzzle: Puzzle) -> Article? {
+  claim (result is none) == (self is :choosing | :questioned(_))
+  claim if result is some(article) { puzzle.accepts(article) }
+  claim if result is not none and @choice() is some(own) and puzzle.accepts(own) { result == own }
+
   if @shows_answer() { correction(puzzle, try @choice()) } else { none }
 }
 
 // Her choice, if it's to be shown crossed out.
 pub fn Phase.struck(self, puzzle: Puzzle) -> Article? {
+  claim if result is some(article) { @choice() == article and not puzzle.accepts(article) }
+
   choice = try @choice()
   if puzzle.accepts(choice) or self is :story_over(_) { none } else { choice }
 }
