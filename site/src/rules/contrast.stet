@@ -29,6 +29,14 @@ pub Contrast is Json
 
 pub fn Contrast.reversed(self) -> Contrast { Contrast { told: @retold, retold: @told } }
 
+// Whether she'd see no difference. A gap also carries a stand-in, which may never be shown.
+pub fn Contrast.reads_like(self, other: Contrast) -> Bool {
+  @told.gap.phrase == other.told.gap.phrase
+    and @told.gap.frame == other.told.gap.frame
+    and @told.opening == other.told.opening
+    and @retold.opening == other.retold.opening
+}
+
 // Leaves out the lines that have no bearing on the gap.
 fn excerpt(puzzle: Puzzle) -> Puzzle {
   claim result.gap == puzzle.gap and result.standing() == puzzle.standing()

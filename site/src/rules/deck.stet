@@ -9,6 +9,8 @@ const wait_after_pass = 15
 // A contrast has to be got right on two separate visits in a row.
 pub data Card { contrast: Contrast, due: Int, has_passed_once: Bool = false }
 
+pub fn Card.is_for(self, contrast: Contrast) -> Bool { @contrast.reads_like(contrast) }
+
 pub type Deck { pub readonly cards: List<Card> = [], pub readonly learned: Int = 0 }
 
 pub Card is Json
@@ -16,32 +18,31 @@ pub Deck is Json
 
 pub fn Deck.new() -> Deck { Deck {} }
 
-pub fn Deck.holds(self, contrast: Contrast) -> Bool {
-  @cards.any(card => card.contrast == contrast)
-}
+pub fn Deck.holds(self, contrast: Contrast) -> Bool { @cards.any(card => card.is_for(contrast)) }
 
 // Adds the contrast, or starts it over if it's here already.
 pub fn Deck.miss(edit self, contrast: Contrast, now: Int) {
   claim @holds(contrast)
   claim every card in @cards {
-    if card.contrast == contrast { card.due > now and not card.has_passed_once }
+    if card.is_for(contrast) { card.due > now and not card.has_passed_once }
   }
 
-  claim every card in old @cards { card.contrast == contrast or @cards.has(card) }
+  claim every card in old @cards { card.is_for(contrast) or @cards.has(card) }
   claim @learned == old @learned
 
-  @cards.retain(card => card.contrast != contrast)
+  @cards.retain(card => not card.is_for(contrast))
   @cards.push(Card { contrast, due: now + wait_after_miss })
 }
 
 pub fn Deck.pass(edit self, contrast: Contrast, now: Int) {
-  claim every card in old @cards { card.contrast == contrast or @cards.has(card) }
+  claim every card in old @cards { card.is_for(contrast) or @cards.has(card) }
   claim if (old self).holds(contrast) and not @holds(contrast) {
-    (old @cards).any(card => card.contrast == contrast and card.has_passed_once)
+    (old @cards).any(card => card.is_for(contrast) and card.has_passed_once)
   }
 
-  passed = copy @cards.first_where(card => card.contrast == contrast) else return
-  @cards.retain(card => card.contrast != contrast)
+  // An older save may have a pair twice, and then the later card has what she did last.
+  passed = copy @cards.last_where(card => card.is_for(contrast)) else return
+  @cards.retain(card => not card.is_for(contrast))
   if passed.has_passed_once {
     @learned += 1
   } else {

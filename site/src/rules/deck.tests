@@ -1,5 +1,6 @@
 import ./contrast { contrast }
-import ./samples { drops }
+import ./samples { drops, frame, has_three, read_out, spills }
+import ./words { Phrase }
 
 test "a contrast comes back four gaps after a miss, and fifteen after a pass" {
   egg = contrast(drops([], :egg))
@@ -22,4 +23,57 @@ test "a miss between two passes starts it over" {
   deck.miss(egg, 25)
   deck.pass(egg, 30)
   expect deck.cards.size == 1 and deck.learned == 0
+}
+
+// Two tellings of one sentence, which differ only in a stand-in that neither side shows.
+fn look_alikes() -> (Contrast, Contrast) {
+  var other = drops([], :egg)
+  other.gap.stand_in = Phrase { noun: :key }
+  (contrast(drops([], :egg)), contrast(other))
+}
+
+test "a pair that she misses again in a later story waits once, and starts over" {
+  (first, again) = look_alikes()
+  expect first != again
+  expect read_out(first.told) == read_out(again.told)
+  expect read_out(first.retold) == read_out(again.retold)
+
+  var deck = Deck()
+  deck.miss(first, 0)
+  deck.pass(first, 5)
+  deck.miss(again, 10)
+  expect deck.cards == [Card { contrast: again, due: 14 }]
+  deck.pass(first, 20)
+  expect deck.cards.size == 1 and deck.learned == 0
+}
+
+test "a pair that an older save has twice goes by what she did last, and is then kept once" {
+  (first, again) = look_alikes()
+  passed = Card { contrast: first, due: 20, has_passed_once: true }
+  missed = Card { contrast: again, due: 14 }
+
+  var deck = Deck { cards: [passed, missed] }
+  deck.pass(first, 20)
+  expect deck.cards.map(card => card.due) == [35] and deck.learned == 0
+
+  deck = Deck { cards: [missed, passed] }
+  deck.pass(again, 20)
+  expect deck.cards.is_empty() and deck.learned == 1
+}
+
+test "pairs that differ in their sentence, their words or either opening wait apart" {
+  var other_lead_in = drops([], :egg)
+  other_lead_in.gap.lead_in = frame("Olia boils")
+  puzzles = [
+    drops([], :egg),
+    spills([], :egg),
+    drops([has_three(:egg)], :egg),
+    other_lead_in,
+    drops([], :sun),
+    drops([], :sun, adjective: :big),
+  ]
+
+  var deck = Deck()
+  for puzzle in puzzles { deck.miss(contrast(puzzle), 0) }
+  expect deck.cards.size == puzzles.size
 }
