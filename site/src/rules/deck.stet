@@ -20,8 +20,37 @@ pub fn Deck.new() -> Deck { Deck {} }
 
 pub fn Deck.holds(self, contrast: Contrast) -> Bool { @cards.any(card => card.is_for(contrast)) }
 
+// An older save may have a pair twice, and then the later card has what she did last.
+spec fn Deck.card_for(self, contrast: Contrast) -> Card? {
+  @cards.last_where(card => card.is_for(contrast))
+}
+
+// The cards of every other pair, in their order.
+spec fn Deck.apart_from(self, contrast: Contrast) -> [Card] {
+  @cards.filter(card => not card.is_for(contrast))
+}
+
+// The deck after a miss: the pair has no passes, and is due in 4 gaps.
+pub spec fn Deck.follows_miss(self, before: Deck, contrast: Contrast, now: Int) -> Bool {
+  @learned == before.learned
+    and @cards == before.apart_from(contrast) + [Card { contrast, due: now + 4 }]
+}
+
+// The deck after a pass: a first one makes the pair due in 15 gaps, and a second makes it learned.
+pub spec fn Deck.follows_pass(self, before: Deck, contrast: Contrast, now: Int) -> Bool {
+  match before.card_for(contrast) {
+    none => self == before
+    some(card) if card.has_passed_once =>
+      @learned == before.learned + 1 and @cards == before.apart_from(contrast)
+    some(_) => @learned == before.learned
+      and @cards
+        == before.apart_from(contrast) + [Card { contrast, due: now + 15, has_passed_once: true }]
+  }
+}
+
 // Adds the contrast, or starts it over if it's here already.
 pub fn Deck.miss(edit self, contrast: Contrast, now: Int) {
+  claim @follows_miss(old self, contrast, now)
   claim @holds(contrast)
   claim every card in @cards {
     if card.is_for(contrast) { card.due > now and not card.has_passed_once }
@@ -35,12 +64,12 @@ pub fn Deck.miss(edit self, contrast: Contrast, now: Int) {
 }
 
 pub fn Deck.pass(edit self, contrast: Contrast, now: Int) {
+  claim @follows_pass(old self, contrast, now)
   claim every card in old @cards { card.is_for(contrast) or @cards.has(card) }
   claim if (old self).holds(contrast) and not @holds(contrast) {
     (old @cards).any(card => card.is_for(contrast) and card.has_passed_once)
   }
 
-  // An older save may have a pair twice, and then the later card has what she did last.
   passed = copy @cards.last_where(card => card.is_for(contrast)) else return
   @cards.retain(card => not card.is_for(contrast))
   if passed.has_passed_once {
@@ -59,4 +88,18 @@ pub fn Deck.next_due(self, now: Int) -> Card? {
 
   earliest = try @cards.min_by(card => card.due)
   if earliest.due <= now { earliest } else { none }
+}
+
+// From a miss, one pass is never enough, and two are. A miss between them undoes the first.
+pub fn takes_two_passes_in_a_row(take deck: Deck, contrast: Contrast, now: Int) -> Bool {
+  claim result
+
+  learned = copy deck.learned
+  deck.miss(contrast, now)
+  deck.pass(contrast, now)
+  deck.miss(contrast, now)
+  deck.pass(contrast, now)
+  is_waiting = deck.holds(contrast) and deck.learned == learned
+  deck.pass(contrast, now)
+  is_waiting and not deck.holds(contrast) and deck.learned == learned + 1
 }
