@@ -6,7 +6,7 @@ import ./composer { Focus }
 import ./contrast { Contrast, contrast }
 import ./deck { Deck }
 import ./grammar { Puzzle }
-import ./marking { correction, diagnose, verdict }
+import ./marking { Cause, correction, diagnose, verdict }
 import ./phase { Phase }
 import ./reading { Reading }
 import ./revisit { Revisit }
@@ -28,6 +28,11 @@ pub type Drill {
   // What tripped her last, which the next story has more of.
   pub readonly focus: Focus = :anything,
 }
+  claim if @revisit is some(revisit) {
+    @phase.fits(revisit.puzzle()) and @phase is not :story_over(_)
+  } else {
+    @phase.fits(@reading.puzzle)
+  }
 
 pub Drill is Json
 
@@ -80,6 +85,27 @@ pub fn Drill.choose(edit self, choice: Article) {
     @deck.holds(@contrast()) or @deck.holds(@contrast().reversed())
   }
 
+  // Only the second side of a revisit passes a pair, and `go_on` reaches that only from a first
+  // side that wasn't missed.
+  claim if old @phase == :choosing {
+    match @revisit {
+      none if is_miss => @deck.follows_miss(old @deck, @contrast(), @gaps_answered())
+      some(revisit) if is_miss => @deck.follows_miss(old @deck, revisit.contrast, @gaps_answered())
+      some(revisit) if revisit.is_second_half() =>
+        @deck.follows_pass(old @deck, revisit.contrast, @gaps_answered())
+      else => @deck == old @deck
+    }
+  }
+
+  claim @focus
+    == if old @phase == :choosing and verdict(@puzzle(), choice) == :wrong_sound {
+      Focus.sounds
+    } else {
+      old @focus
+    }
+
+  claim self == Drill { ..old self, phase: @phase, scores: @scores, deck: @deck, focus: @focus }
+
   if @phase != :choosing { return }
   marked = verdict(@puzzle(), choice)
   @scores = @scores.after(@puzzle(), choice)
@@ -103,6 +129,21 @@ pub fn Drill.reply(edit self, reply: Bool) {
 
   claim @scores == old @scores and @puzzle() == (old self).puzzle()
 
+  // The cause is counted once, and unless it's a slip, it's what the next story has more of.
+  claim if old @phase is :questioned(choice) {
+    spec found = diagnose(@puzzle(), choice, reply)
+    every cause: Cause {
+      @causes.count(cause) == (old @causes).count(cause) + Int(cause == found)
+    }
+      and @focus == match found {
+        :noun => Focus.nouns
+        :situation => Focus.situations
+        :slip => old @focus
+      }
+  }
+
+  claim self == Drill { ..old self, phase: @phase, causes: @causes, focus: @focus }
+
   :questioned(choice) = @phase else return
   cause = diagnose(@puzzle(), choice, reply)
   @causes.add(cause)
@@ -122,6 +163,19 @@ pub fn Drill.go_on(edit self, seed: Int) {
     (@revisit is none) == @deck.cards.all(card => card.due > @gaps_answered())
   }
 
+  claim @causes == old @causes
+  claim match (old @phase, old @revisit) {
+    (:choosing | :questioned(_), _) => true
+    (:marked(choice) | :explained(choice, _), none) => @follows_gap(old self, choice)
+    (:marked(choice), some(revisit)) if not revisit.is_second_half() => self == Drill {
+      ..old self,
+      phase: :choosing,
+      revisit: Revisit { ..revisit, first_answer: correction(revisit.puzzle(), choice) },
+    }
+    (:story_over(_), _) => @follows_break(old self, 0, seed)
+    else => @follows_break(old self, old @revisits_since_story, seed)
+  }
+
   match copy @phase {
     :choosing | :questioned(_) => {}
     :marked(choice) | :explained(choice, _) if @revisit is none => @leave_gap(choice)
@@ -135,7 +189,37 @@ pub fn Drill.go_on(edit self, seed: Int) {
   }
 }
 
+// After a story's gap, the story goes on with her answer in it, corrected if need be, or it ends.
+spec fn Drill.follows_gap(self, before: Drill, choice: Article) -> Bool {
+  was = before.reading
+  next = was.to_come.first() else return self == Drill { ..before, phase: :story_over(choice) }
+  self == Drill { ..before, phase: :choosing, reading: @reading }
+    and @reading.puzzle.gap == next.gap
+    and @reading.puzzle.opening
+      == was.puzzle.opening + [was.puzzle.gap.filled(correction(was.puzzle, choice))] + next.lines
+}
+
+// After a story or a revisit, the pair that has been due longest comes back from its first side.
+// If none is due, or this break has had three, the next story begins with her focus in it.
+spec fn Drill.follows_break(self, before: Drill, revisits_so_far: Int, seed: Int) -> Bool {
+  due = before.deck.cards.filter(card => card.due <= before.gaps_answered())
+  @phase == :choosing and match @revisit {
+    some(revisit) => revisits_so_far < 3
+      and @revisits_since_story == revisits_so_far + 1
+      and not revisit.is_second_half()
+      and due.any(
+        card => card.contrast == revisit.contrast and due.all(other => card.due <= other.due)
+      )
+      and (@reading, @focus, @day) == (before.reading, before.focus, before.day)
+    none => (revisits_so_far >= 3 or due.is_empty())
+      and @reading == Reading(before.reading.place.next(), @reading.cast, before.focus, seed)
+      and @focus == :anything
+  }
+}
+
 fn Drill.leave_gap(edit self, choice: Article) {
+  proved require @revisit is none
+
   if @reading.to_come.is_empty() {
     @phase = :story_over(choice)
   } else {
@@ -154,6 +238,8 @@ fn Drill.leave_half(edit self, choice: Article, seed: Int) {
 }
 
 fn Drill.begin_next(edit self, seed: Int) {
+  claim @follows_break(old self, old @revisits_since_story, seed)
+
   @phase = :choosing
   if @revisits_since_story < max_revisits_between_stories
       and @deck.next_due(@gaps_answered()) is some(card) {
@@ -167,10 +253,46 @@ fn Drill.begin_next(edit self, seed: Int) {
 
 // A day goes through the places in order, and has one hero.
 fn Drill.begin_story(edit self, seed: Int) {
+  proved require @phase == :choosing
+
   place = @reading.place.next()
   if place == :kitchen { @day += 1 }
   hero = Hero.all[(@day - 1).floor_mod(Hero.all.size)]
   friend = Friend.all[seed.floor_mod(Friend.all.size)]
   @reading = Reading(place, Cast { hero, friend }, @focus, seed)
   @focus = :anything
+}
+
+// A whole revisit passes its pair just if she misses neither side. The wrong one of "a" and "an"
+// isn't a miss, since that's the other skill.
+pub fn a_pass_needs_both_sides(
+  take drill: Drill,
+  first: Article,
+  second: Article,
+  reply: Bool,
+  seed: Int,
+) -> ProofOnly<Bool> {
+  require drill.phase == :choosing and drill.is_at_a_beginning()
+  claim result
+
+  revisit = copy drill.revisit else return proof_only(true)
+  (pair, before, now) = (revisit.contrast, copy drill.deck, drill.gaps_answered())
+  drill.choose(first)
+  drill.reply(reply)
+  drill.go_on(seed)
+  if verdict(revisit.half(false), first) == :miss {
+    return proof_only(drill.deck.follows_miss(before, pair, now + 1) and drill.is_at_a_beginning())
+  }
+
+  drill.choose(second)
+  drill.reply(reply)
+  drill.go_on(seed)
+  proof_only(
+    drill.is_at_a_beginning()
+      and if verdict(revisit.half(true), second) == :miss {
+        drill.deck.follows_miss(before, pair, now + 2)
+      } else {
+        drill.deck.follows_pass(before, pair, now + 2)
+      }
+  )
 }

@@ -1,7 +1,7 @@
 // How far the pupil has got with one gap, and what the gap shows meanwhile.
 import json { Json }
 import ./grammar { Puzzle }
-import ./marking { correction }
+import ./marking { correction, verdict }
 import ./story { Article }
 
 pub type Phase =
@@ -14,6 +14,15 @@ pub type Phase =
   | story_over(last_choice: Article)
 
 pub Phase is Json
+
+// She's questioned after every miss, and after nothing else.
+pub fn Phase.fits(self, puzzle: Puzzle) -> Bool {
+  match self {
+    :choosing | :story_over(_) => true
+    :marked(choice) => verdict(puzzle, choice) != :miss
+    :questioned(choice) | :explained(choice, _) => verdict(puzzle, choice) == :miss
+  }
+}
 
 pub fn Phase.choice(self) -> Article? {
   match self {
