@@ -12,6 +12,26 @@ import ./words { Phrase }
 pub data Beat { lines: List<Line> = [], gap: Gap }
 pub Beat is Json
 
+// A verb like "spill" comes only after a mention of its stuff, in these lines or in an earlier gap.
+// And there are never three of any stuff, which would leave it open which was meant.
+pub spec fn introduces_its_stuff(opening: [Line], beats: [Beat]) -> Bool {
+  counts_only_things(opening)
+    and beats.all(beat => counts_only_things(beat.lines))
+    and every i in 0..beats.size {
+      not beats[i].gap.takes_part or is_introduced(opening, beats, i)
+    }
+}
+
+spec fn is_introduced(opening: [Line], beats: [Beat], position: Int) -> Bool {
+  noun = beats[position].gap.phrase.noun
+  opening.any(line => line.mentions(noun))
+    or any earlier in 0..position { beats[earlier].gap.phrase.noun == noun }
+}
+
+spec fn counts_only_things(lines: [Line]) -> Bool {
+  lines.all(line => not (line.topic is :three(noun) and noun.kind.can_be_stuff()))
+}
+
 // What a story gives extra practice in.
 pub type Focus = anything | nouns | situations | sounds
 pub Focus is Json
@@ -36,6 +56,8 @@ fn pick<T: Copy>(edit rng: Rng, items: [T]) -> T {
 
 // The focus comes first, so that no other wish can use up the only plot that meets it.
 fn outline(edit rng: Rng, focus: Focus) -> List<(Wish, Telling)> {
+  claim result.all(((wish, telling)) => telling != :one_of_three or wish == :countable)
+
   extra: (Wish, Telling) = match focus {
     :nouns => (:stuff, :first_only)
     :sounds => (:misleading_spelling, :first_only)
@@ -56,6 +78,9 @@ fn outline(edit rng: Rng, focus: Focus) -> List<(Wish, Telling)> {
 }
 
 fn tell(cast: Cast, plot: Plot, thing: Phrase, stand_in: Phrase?, telling: Telling) -> List<Beat> {
+  proved require telling != :one_of_three or thing.noun.kind == :countable
+  claim introduces_its_stuff([], result)
+
   // Once a thing is in the story, it needs no adjective.
   short = Phrase { noun: thing.noun }
   lead_in = cast.frame(plot.lead_in)
@@ -85,9 +110,13 @@ fn tell(cast: Cast, plot: Plot, thing: Phrase, stand_in: Phrase?, telling: Telli
 
 // Tells each wish with a plot of its own. A wish that no remaining plot can meet is passed over.
 fn tell_plots(edit rng: Rng, cast: Cast, take plots: List<Plot>, focus: Focus) -> List<Beat> {
+  claim introduces_its_stuff([], result)
+
   rng.shuffle(edit plots)
   var threads = List<List<Beat>>()
   for (wish, telling) in outline(edit rng, focus) {
+    invariant every thread in threads { introduces_its_stuff([], thread) }
+
     position =
       plots.find_where(plot => plot.things.any(thing => wish.is_met_by(thing))) else continue
     plot = plots.remove(position)
@@ -97,7 +126,24 @@ fn tell_plots(edit rng: Rng, cast: Cast, take plots: List<Plot>, focus: Focus) -
   }
 
   rng.shuffle(edit threads)
+  proof threads_can_be_joined(threads)
   threads.flat_map(thread => thread)
+}
+
+proof fn threads_can_be_joined(threads: [List<Beat>]) {
+  require every thread in threads { introduces_its_stuff([], thread) }
+  claim introduces_its_stuff([], threads.flat_map(thread => thread))
+
+  if threads.last() is some(last) {
+    earlier = threads[..threads.size - 1]
+    threads_can_be_joined(earlier)
+    beats_can_be_joined(earlier.flat_map(thread => thread), last)
+  }
+}
+
+proof fn beats_can_be_joined(first: [Beat], second: [Beat]) {
+  require introduces_its_stuff([], first) and introduces_its_stuff([], second)
+  claim introduces_its_stuff([], first + second)
 }
 
 fn glance_at(cast: Cast, fixture: Fixture) -> Beat {
@@ -108,6 +154,8 @@ fn glance_at(cast: Cast, fixture: Fixture) -> Beat {
 }
 
 pub fn compose(place: Place, cast: Cast, focus: Focus, seed: Int) -> List<Beat> {
+  claim introduces_its_stuff([], result)
+
   var rng = random.new(seed)
   here = scene(place)
   var beats = tell_plots(edit rng, cast, here.plots, focus)

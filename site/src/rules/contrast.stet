@@ -78,8 +78,7 @@ pub fn contrast(puzzle: Puzzle) -> Contrast {
   // The article that a miss puts in the story becomes a wrong one. No opening could do that for
   // "spills rice" if the rice is new, so stories keep such verbs for stuff that's been mentioned.
   claim every choice: Article {
-    if verdict(puzzle, choice) == :miss
-        and (not puzzle.gap.takes_part or puzzle.standing() == :mentioned) {
+    if verdict(puzzle, choice) == :miss and not spills_unmentioned_stuff(puzzle) {
       not result.retold.accepts(correction(puzzle, choice))
     }
   }
@@ -90,6 +89,12 @@ pub fn contrast(puzzle: Puzzle) -> Contrast {
     puzzle.standing() is :mentioned | :only_one or not answers_differ(puzzle, known)
   retold = if is_known_already { with_thing_unknown(setting, puzzle.gap) } else { known }
   Contrast { told: excerpt(puzzle), retold }
+}
+
+spec fn spills_unmentioned_stuff(puzzle: Puzzle) -> Bool {
+  puzzle.gap.takes_part
+    and puzzle.gap.phrase.noun.kind is :uncountable | :either
+    and puzzle.standing() != :mentioned
 }
 
 spec fn could_ever_fit(phrase: Phrase, choice: Article) -> Bool {

@@ -66,6 +66,20 @@ pub fn Drill.contrast(self) -> Contrast {
     correction(result.told, choice) == correction(@puzzle(), choice)
   }
 
+  // The cause that she's shown with the contrast is the one that's counted.
+  claim every choice: Article {
+    every reply: Bool {
+      diagnose(result.told, choice, reply) == diagnose(@puzzle(), choice, reply)
+    }
+  }
+
+  // In a story, the different opening always refuses the article that a miss puts in.
+  claim every choice: Article {
+    if @revisit is none and verdict(@puzzle(), choice) == :miss {
+      not result.retold.accepts(correction(@puzzle(), choice))
+    }
+  }
+
   if @revisit is some(revisit) { revisit.from_here() } else { contrast(@puzzle()) }
 }
 

@@ -1,3 +1,4 @@
+import random
 import ./scores { Tally }
 
 fn answer_rightly(edit drill: Drill) {
@@ -100,4 +101,27 @@ test "the story after a slip of sound has a word whose spelling misleads" (seed:
   drill.go_on(seed)
   gaps = [drill.puzzle().gap] + drill.reading.to_come.map(beat => beat.gap)
   expect gaps.any(gap => gap.phrase.has_misleading_spelling())
+}
+
+// A save is checked against its types' claims as it's opened, and one that fails starts afresh.
+test "what's saved at any step of a day opens as it was" {
+  var rng = random.new(each(0..4)), drill = Drill()
+  while drill.day == 1 {
+    match drill.phase {
+      :choosing => drill.choose(Article.all[rng.below(4)])
+      :questioned(_) => drill.reply(rng.chance(0.5))
+      else => drill.go_on(rng.below(1000))
+    }
+
+    expect json.try_decode<Drill>(json.encode(drill)) == drill
+  }
+}
+
+test "a save that would pass a miss, or spill what was never mentioned, doesn't open" {
+  var drill = Drill()
+  drill.choose(:an)
+  saved = json.encode(drill)
+  (sound, damaged) =
+    each((`{"marked":"an"}`, `{"marked":"the"}`), (`"takes_part":false`, `"takes_part":true`))
+  expect saved.contains(sound) and json.try_decode<Drill>(saved.replace(sound, damaged)) is none
 }

@@ -1,7 +1,7 @@
 // A story that's being read, one gap at a time.
 import json { Json }
 import ./cast { Cast }
-import ./composer { Beat, Focus, compose }
+import ./composer { Beat, Focus, compose, introduces_its_stuff }
 import ./grammar { Puzzle }
 import ./marking { Verdict, correction, verdict }
 import ./places { Place }
@@ -15,6 +15,7 @@ pub type Reading {
   pub readonly to_come: List<Beat>,
   pub readonly verdicts: List<Verdict> = [],
 }
+  claim introduces_its_stuff(@puzzle.opening, [Beat { gap: @puzzle.gap }] + @to_come)
 
 pub Reading is Json
 
