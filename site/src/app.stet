@@ -1,6 +1,7 @@
 import widgets/dialog
 import widgets/tabs
 import ./keys
+import ./rules/drill { Drill }
 import ./state
 import ./views/practice { Practice }
 import ./views/progress { Progress }
@@ -9,6 +10,18 @@ import ./views/word_list { WordList }
 import ./voice { BrowserVoice, Voice }
 
 with Voice = BrowserVoice {}
+
+// Her progress is erased only once she has agreed to that. The other two claims leave no way round
+// the first: nothing else makes a blank drill, apart from a first visit, and nothing else saves.
+claim before state.start_over() { dialog.confirm(accept: "Erase") returned true }
+claim never uses Drill.new except [state.saved, state.start_over]
+claim never uses Storage.set except [
+  state.choose,
+  state.reply,
+  state.go_on,
+  state.start_over,
+  state.set_shows_ukrainian,
+]
 
 table Screen | label: Str {
   story      | "Story"

@@ -51,13 +51,52 @@ test "starting over asks first" {
   expect story(tab).size == 2
 }
 
-test "a damaged save starts the first story" {
+fn saved_drill(tab: BrowserTab) -> Text {
+  tab.stored(:local, "drill") else panic("nothing was saved")
+}
+
+type WayOut = escape | enter | reload | close
+
+test "leaving the question any other way erases nothing" {
+  tab = open_tab("/")
+  miss(tab, "the", "No")
+  before = saved_drill(tab)
+  tab.click("Progress")
+  tab.click("Start over")
+  expect tab.is_visible("Start over from day 1?") and saved_drill(tab) == before
+
+  match each(WayOut.all) {
+    :escape => tab.press("escape")
+    :enter => tab.press("enter")
+    :reload => tab.reload()
+    :close => tab.close()
+  }
+
+  expect saved_drill(open_tab("/")) == before
+}
+
+test "two tabs share one pupil's progress, and the one that's asking loses none of the other's" {
+  (first, second) = (open_tab("/"), open_tab("/"))
+  answer(first, ["an"])
+  first.click("Progress")
+  first.click("Start over")
+  answer(second, ["the"])
+  first.click("Cancel")
+  first.click("Українська")
+  first.click("Story")
+  answer(first, ["nothing"])
+  expect scores(first)[0] == "3 of 3 right" and scores(second)[0] == "3 of 3 right"
+}
+
+test "a damaged save starts the first story, and is kept aside" {
   tab = open_tab("/")
   answer(tab, ["an"])
-  saved = tab.stored(:local, "drill") else panic("nothing was saved")
-  tab.store(:local, "drill", saved.replace(`"right":1`, `"right":7`))
+  damaged = saved_drill(tab).replace(`"right":1`, `"right":7`)
+  tab.store(:local, "drill", damaged)
   tab.reload()
   expect story(tab).size == 2
+  tab.click("an")
+  expect tab.stored(:local, "drill.unread") == damaged
 }
 
 test "the drill goes on when nothing can be saved" {

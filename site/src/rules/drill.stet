@@ -33,6 +33,24 @@ pub type Drill {
   } else {
     @phase.fits(@reading.puzzle)
   }
+  claim every pub method { @keeps_progress_of(old self) }
+
+// No count has gone down, and a pair has left the deck only by being learned.
+pub spec fn Drill.keeps_progress_of(self, before: Drill) -> Bool {
+  @day >= before.day
+    and @scores.meaning.right >= before.scores.meaning.right
+    and @scores.meaning.tried >= before.scores.meaning.tried
+    and @scores.sound.right >= before.scores.sound.right
+    and @scores.sound.tried >= before.scores.sound.tried
+    and every cause: Cause { @causes.count(cause) >= before.causes.count(cause) }
+    and @deck.learned >= before.deck.learned
+    and every card in before.deck.cards {
+      @deck.holds(card.contrast)
+        or @deck.learned > before.deck.learned
+          and before.revisit is some(revisit)
+          and card.is_for(revisit.contrast)
+    }
+}
 
 pub Drill is Json
 
