@@ -1,0 +1,36 @@
+// Shows the reader in reader.tests far more stories than a page test has time for, as plain text.
+import ./reader { opinion_of }
+import ./rules/cast { Cast }
+import ./rules/composer { Focus }
+import ./rules/contrast { contrast }
+import ./rules/grammar { Puzzle }
+import ./rules/places { Place }
+import ./rules/reading { Reading }
+import ./rules/scenes { scene }
+import ./rules/words { Phrase }
+
+fn expect_reader_agrees(puzzle: Puzzle) {
+  lines = (puzzle.opening + [puzzle.gap.filled(:the)]).map(line => line.text())
+  opinion = opinion_of(lines, puzzle.gap.phrase.text(), puzzle.noun().word)
+  expect (lines, opinion.answers) == (lines, puzzle.answers().map(answer => "{answer.name}"))
+}
+
+test "the reader accepts the same articles as the page, for every thing in every scene" {
+  place = each(Place.all)
+  var seen = Set<Phrase>()
+  for seed in 0..400 {
+    focus = Focus.all[seed % Focus.all.size]
+    var reading = Reading(place, Cast { hero: :taras, friend: :grace }, focus, seed)
+    loop {
+      seen.add(reading.puzzle.gap.phrase)
+      pair = contrast(reading.puzzle)
+      for puzzle in [reading.puzzle, pair.told, pair.retold] { expect_reader_agrees(puzzle) }
+      if reading.to_come.is_empty() { break }
+      reading.move_on(reading.puzzle.best_answer())
+    }
+  }
+
+  here = scene(place)
+  expect here.plots.all(plot => plot.things.all(thing => seen.has(thing)))
+  expect (here.unique + here.usual).all(fixture => seen.has(Phrase { noun: fixture.noun }))
+}
