@@ -73,3 +73,42 @@ pub fn opinion_of(lines: [Text], phrase: Str, noun: Str) -> Opinion {
 
   Opinion { noun, situation, answers }
 }
+
+pub type Mark = right | wrong_sound | miss
+
+pub fn is_a_or_an(choice: Str) -> Bool { choice == "a" or choice == "an" }
+
+pub fn Opinion.mark(self, choice: Str) -> Mark {
+  if @answers.has(choice) { return :right }
+  if is_a_or_an(choice) and @answers.any(answer => is_a_or_an(answer)) { :wrong_sound } else { :miss }
+}
+
+fn Opinion.is_at_odds_with_noun(self, choice: Str) -> Bool {
+  if is_among(@noun, uncountable) { return is_a_or_an(choice) }
+  choice == "nothing" and not is_among(@noun, portions) and @situation != :only_one
+}
+
+// The question that this miss should bring, and its true reply.
+pub fn Opinion.question(self, choice: Str) -> (Text, Bool) {
+  if @is_at_odds_with_noun(choice) {
+    ("Can you count “{@noun}” in English: one, two, three?", not is_among(@noun, uncountable))
+  } else if @situation is :only_one | :among_three {
+    ("Is there only one {@noun} here?", @situation == :only_one)
+  } else {
+    ("Has the story told us about this {@noun} before?", @situation == :mentioned)
+  }
+}
+
+// In the order of the progress screen.
+pub table Finding | words: Str {
+  noun | "It was the noun."
+  situation | "It was the situation."
+  slip | "You knew that! Only the little word slipped."
+}
+
+pub fn Opinion.finding(self, choice: Str, reply: Bool) -> Finding {
+  is_right = reply == @question(choice).1
+  if not @is_at_odds_with_noun(choice) { return if is_right { :slip } else { :situation } }
+  if not is_right { return :noun }
+  if @situation is :mentioned | :only_one { :situation } else { :slip }
+}
