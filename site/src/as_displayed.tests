@@ -1,7 +1,7 @@
 // Checks what the page shows against the reader in reader.tests, and the record in markbook.tests.
 import random { Rng }
 import test_tabs { BrowserTab, css, open_tab }
-import ./markbook { Markbook }
+import ./markbook { Markbook, Pair }
 import ./pupil { coach_says }
 import ./reader { Finding, Mark, Opinion, opinion_of }
 
@@ -30,17 +30,20 @@ fn check_rewrite(tab: BrowserTab, passage: Str, noun: Str, expected: [Text]) {
   }
 }
 
+// `care` is how often she thinks about a gap, where she'd otherwise guess.
+data Pupil { rng: Rng, care: F64 }
+
 // Answers the gap that's on the page, and any question about it, and stops short of "Next".
-fn play_gap(tab: BrowserTab, edit rng: Rng, edit book: Markbook, passage: Str) -> Mark {
+fn play_gap(tab: BrowserTab, edit pupil: Pupil, edit book: Markbook, passage: Str) -> Mark {
   noun = tab.texts(css(".word-card b"))[0]
   opinion = opinion_in(tab, passage, noun)
-  options: List<Text> = if rng.chance(0.5) {
+  options: List<Text> = if pupil.rng.chance(pupil.care) {
     opinion.answers
   } else {
     ["a", "an", "the", "nothing"]
   }
 
-  choice = options[rng.below(options.size)]
+  choice = options[pupil.rng.below(options.size)]
   tab.click(choice)
 
   mark = opinion.mark(choice)
@@ -49,7 +52,7 @@ fn play_gap(tab: BrowserTab, edit rng: Rng, edit book: Markbook, passage: Str) -
   if mark == :miss {
     expect tab.texts(css(".refused")) == [choice]
     expect coach_says(tab)[1] == opinion.question(choice).0
-    reply = rng.chance(0.5)
+    reply = pupil.rng.chance(0.5)
     tab.click(if reply { "Yes" } else { "No" })
     finding = opinion.finding(choice, reply)
     book.findings.push(finding)
@@ -65,33 +68,88 @@ fn play_gap(tab: BrowserTab, edit rng: Rng, edit book: Markbook, passage: Str) -
   mark
 }
 
-fn play_story(tab: BrowserTab, edit rng: Rng, edit book: Markbook) {
+fn opening_in(tab: BrowserTab, passage: Str) -> List<Text> {
+  tab.texts(css("{passage} li:not(.gapped)"))
+}
+
+fn check_progress(tab: BrowserTab, book: Markbook) {
+  tab.click("Progress")
+  expect tab.texts(css(".cause b")) == book.causes()
+  expect tab.texts(css(".totals")) == ["{book.waiting.size} waiting, {book.learned} learned"]
+  expect tab.texts(css(".cards .sentence"))
+    == book.waiting.map(entry => entry.pair.sentence.replace("?", "___"))
+  expect tab.texts(css(".cards .badge")) == book.waiting.map(entry => "{entry.passes} of 2")
+  tab.click("Story")
+}
+
+fn play_story(tab: BrowserTab, edit pupil: Pupil, edit book: Markbook) {
   var marks = List<Mark>()
   while tab.count(css(".story-end")) == 0 {
-    marks.push(play_gap(tab, edit rng, edit book, ".notebook"))
+    sentence = tab.texts(css(".notebook .gapped"))[0]
+    marked = play_gap(tab, edit pupil, edit book, ".notebook")
+    if marked == :miss {
+      book.add_miss(Pair {
+        sentence,
+        told: opening_in(tab, ".told"),
+        retold: opening_in(tab, ".retold"),
+      })
+    }
+
+    marks.push(marked)
     tab.click("Next")
   }
 
   expect tab.texts(css(".result .english"))[0]
     == "{marks.count(mark => mark == :right)} of {marks.size} right first time."
-  tab.click("Progress")
-  expect tab.texts(css(".cause b")) == book.causes()
-  tab.click("Story")
+  check_progress(tab, book)
   tab.click("Go on")
 }
 
-test "for two days, the page marks, asks and scores just as a reader of the screen would" {
+fn play_revisit(tab: BrowserTab, edit pupil: Pupil, edit book: Markbook, pair: Pair) {
+  expect tab.texts(css(".revisit .gapped")) == [pair.sentence, pair.sentence]
+  sides = if opening_in(tab, ".revisit .current") == pair.told {
+    [pair.told, pair.retold]
+  } else {
+    [pair.retold, pair.told]
+  }
+
+  for opening in sides {
+    expect opening_in(tab, ".revisit .current") == opening
+    mark = play_gap(tab, edit pupil, edit book, ".revisit .current")
+    tab.click("Next")
+    if mark == :miss { return book.add_miss(pair) }
+  }
+
+  book.add_pass(pair)
+}
+
+test "for two days, the page does just what a reader of the screen would" {
   set_time_limit(5m)
-  var rng = random.new(each(1, 2)), book = Markbook {}
+  (seed, care) = each((1, 0.5), (2, 0.5), (3, 0.85))
+  var pupil = Pupil { rng: random.new(seed), care }, book = Markbook {}
+  var has_held_back = false, has_waited = false
   tab = open_tab("/")
   while not tab.is_visible("Day 3") {
-    play_story(tab, edit rng, edit book)
-    while tab.count(css(".revisit")) > 0 {
-      _ = play_gap(tab, edit rng, edit book, ".revisit .current")
-      tab.click("Next")
+    play_story(tab, edit pupil, edit book)
+    for _ in 0..3 {
+      pair = book.next_due() else break
+      play_revisit(tab, edit pupil, edit book, pair)
+    }
+
+    expect tab.count(css(".revisit")) == 0
+    if book.next_due() is not none {
+      has_held_back = true
+    } else if not book.waiting.is_empty() {
+      has_waited = true
     }
   }
 
-  expect Finding.all.all(finding => book.findings.has(finding))
-  expect book.sound.has(true) and book.sound.has(false)
+  // A guesser has more due than a break has room for, and a careful pupil has to wait for hers.
+  check_progress(tab, book)
+  expect book.learned > 0 and book.sound.has(true) and book.sound.has(false)
+  expect if care == 0.5 {
+    has_held_back and Finding.all.all(finding => book.findings.has(finding))
+  } else {
+    has_waited
+  }
 }

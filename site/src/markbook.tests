@@ -1,11 +1,18 @@
 // The record that a teacher would keep by watching the screen, and following the README's rules.
 import ./reader { Finding, Mark, is_a_or_an }
 
+// A sentence with its gap still empty, and the lines of its two openings.
+pub data Pair { sentence: Text, told: List<Text>, retold: List<Text> }
+
+pub data Waiting { pair: Pair, due: Int, passes: Int }
+
 pub data Markbook {
   // Whether she was right, each time that the skill was tried.
   meaning: List<Bool> = [],
   sound: List<Bool> = [],
   findings: List<Finding> = [],
+  waiting: List<Waiting> = [],
+  learned: Int = 0,
 }
 
 pub fn Markbook.add_answer(edit self, choice: Str, mark: Mark) {
@@ -21,4 +28,29 @@ pub fn Markbook.scores(self) -> List<Text> { [score(@meaning), score(@sound)] }
 
 pub fn Markbook.causes(self) -> List<Text> {
   Finding.all.map(finding => "{@findings.count(found => found == finding)}")
+}
+
+fn Markbook.gaps_answered(self) -> Int { @meaning.size }
+
+fn Markbook.put_off(edit self, pair: Pair, gaps: Int, passes: Int) {
+  @waiting.retain(entry => entry.pair != pair)
+  @waiting.push(Waiting { pair, due: @gaps_answered() + gaps, passes })
+  @waiting.sort_by(entry => entry.due)
+}
+
+pub fn Markbook.add_miss(edit self, pair: Pair) { @put_off(pair, 4, 0) }
+
+pub fn Markbook.add_pass(edit self, pair: Pair) {
+  if @waiting.any(entry => entry.pair == pair and entry.passes == 0) {
+    @put_off(pair, 15, 1)
+  } else {
+    @waiting.retain(entry => entry.pair != pair)
+    @learned += 1
+  }
+}
+
+// The pair that has been due longest, if any is.
+pub fn Markbook.next_due(self) -> Pair? {
+  first = try @waiting.first()
+  if first.due <= @gaps_answered() { first.pair } else { none }
 }
