@@ -3,7 +3,7 @@ import random { Rng }
 import test_tabs { BrowserTab, css, open_tab }
 import ./markbook { Markbook, Pair }
 import ./pupil { coach_says }
-import ./reader { Finding, Mark, Opinion, opinion_of }
+import ./reader { Finding, Mark, Opinion, a_or_an, is_a_or_an, opinion_of }
 
 with test_tabs
 
@@ -28,6 +28,13 @@ fn check_rewrite(tab: BrowserTab, passage: Str, noun: Str, expected: [Text]) {
     first = written_in(tab, ".revisit .done")
     expect first != written and retold.has(first)
   }
+}
+
+fn check_sound_tip(tab: BrowserTab, passage: Str) {
+  phrase = tab.texts(css("{passage} .gapped b"))[0]
+  tip = coach_says(tab).last() else panic("the coach says nothing")
+  expect tip.starts_with("“{phrase.cut(' ').0}") and tip.contains("we say “{a_or_an(phrase)}”")
+  expect written_in(tab, passage) == a_or_an(phrase)
 }
 
 // `care` is how often she thinks about a gap, where she'd otherwise guess.
@@ -57,11 +64,13 @@ fn play_gap(tab: BrowserTab, edit pupil: Pupil, edit book: Markbook, passage: St
     finding = opinion.finding(choice, reply)
     book.findings.push(finding)
     expect coach_says(tab)[0] == finding.words
+    expect coach_says(tab)[1].starts_with(opinion.fact(choice))
     check_rewrite(tab, passage, noun, opinion.answers)
   } else {
     expect tab.texts(css(".accepted")) == opinion.answers
     expect coach_says(tab)[0].starts_with(if mark == :right { "Yes!" } else { "Nearly!" })
     if mark == :right { expect written_in(tab, passage) == choice }
+    if is_a_or_an(choice) { check_sound_tip(tab, passage) }
   }
 
   expect tab.texts(css(".skill .figure")) == book.scores()
@@ -83,9 +92,11 @@ fn check_progress(tab: BrowserTab, book: Markbook) {
 }
 
 fn play_story(tab: BrowserTab, edit pupil: Pupil, edit book: Markbook) {
-  var marks = List<Mark>()
+  var marks = List<Mark>(), so_far = List<Text>()
   while tab.count(css(".story-end")) == 0 {
-    sentence = tab.texts(css(".notebook .gapped"))[0]
+    // Every earlier line is still there, with the article that was written in it.
+    (opening, sentence) = (opening_in(tab, ".notebook"), tab.texts(css(".notebook .gapped"))[0])
+    expect opening.size >= so_far.size and opening[..so_far.size] == so_far
     marked = play_gap(tab, edit pupil, edit book, ".notebook")
     if marked == :miss {
       book.add_miss(Pair {
@@ -96,6 +107,7 @@ fn play_story(tab: BrowserTab, edit pupil: Pupil, edit book: Markbook) {
     }
 
     marks.push(marked)
+    so_far = opening + [sentence.replace("?", tab.texts(css(".notebook .gapped .article"))[0])]
     tab.click("Next")
   }
 

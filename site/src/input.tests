@@ -14,6 +14,13 @@ test "a story can be played from the keyboard" {
   expect meaning_score(tab) == "3 of 4 right"
 }
 
+test "Y replies yes, and N replies no" {
+  (key, finding) = each(("y", "It was the situation."), ("n", "It was the noun."))
+  tab = open_tab("/")
+  for pressed in ["2", "enter", "4", key] { tab.press(pressed) }
+  expect coach_says(tab)[0] == finding
+}
+
 test "keys that don't belong to the moment do nothing" {
   tab = open_tab("/")
   for key in ["y", "enter", "3", "2", "enter"] { tab.press(key) }

@@ -1,5 +1,5 @@
 import test_tabs { css, open_tab }
-import ./pupil { answer }
+import ./pupil { answer, miss }
 import ./voice { Voice }
 
 type FakeVoice { is_there: Bool = true }
@@ -25,6 +25,15 @@ test "she can hear the word, a sound's two examples and the finished story"
   expect said[2].starts_with("It is morning. Olia is in the kitchen. Olia washes an apple.")
   expect said[2].contains("Olia finds money under a napkin.")
   expect said[2].ends_with("Olia looks at the clock.")
+}
+
+test "a miss in the last gap is put right before the story is read aloud"
+    with test_tabs, Voice = FakeVoice {} {
+  tab = open_tab("/")
+  answer(tab, ["an", "the", "nothing", "the", "a", "a", "a"])
+  miss(tab, "nothing", "Yes")
+  tab.click("Listen to the story")
+  expect Voice.say.calls[0].args.text.ends_with("Olia looks at the clock.")
 }
 
 test "a browser with no voice gets no buttons for it"

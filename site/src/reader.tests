@@ -21,7 +21,7 @@ const places: List<(Text, Text, Text)> = [
 
 fn is_among(word: Str, list: Str) -> Bool { " {list} ".contains(" {word.replace(" ", "_")} ") }
 
-fn a_or_an(phrase: Str) -> Str {
+pub fn a_or_an(phrase: Str) -> Str {
   word = phrase.cut(' ').0
   if "aeiouAEIOU".has(word[0]) != is_among(word, unlike_their_letter) { "an" } else { "a" }
 }
@@ -96,6 +96,20 @@ pub fn Opinion.question(self, choice: Str) -> (Text, Bool) {
     ("Is there only one {@noun} here?", @situation == :only_one)
   } else {
     ("Has the story told us about this {@noun} before?", @situation == :mentioned)
+  }
+}
+
+// How the sentence that gives the true reply should begin.
+pub fn Opinion.fact(self, choice: Str) -> Str {
+  if @is_at_odds_with_noun(choice) {
+    return if is_among(@noun, uncountable) { "We can’t count it" } else { "We can count it" }
+  }
+
+  match @situation {
+    :only_one => "There is only one."
+    :among_three => "There are three."
+    :mentioned => "It was in the story before."
+    :new | :usual => "It wasn’t in the story before."
   }
 }
 

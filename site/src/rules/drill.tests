@@ -1,4 +1,5 @@
 import random
+import ./samples { read_out }
 import ./scores { Tally }
 
 fn answer_rightly(edit drill: Drill) {
@@ -124,4 +125,20 @@ test "a save that would pass a miss, or spill what was never mentioned, doesn't 
   (sound, damaged) =
     each((`{"marked":"an"}`, `{"marked":"the"}`), (`"takes_part":false`, `"takes_part":true`))
   expect saved.contains(sound) and json.try_decode<Drill>(saved.replace(sound, damaged)) is none
+}
+
+// The same hero comes round on the fifth day, and so can the same sentence.
+test "however far behind she gets, no pair waits twice" {
+  var drill = Drill(), misses_in_stories = 0
+  while drill.day < 12 {
+    drill.choose(:the)
+    if drill.phase is :questioned(_) and drill.revisit is none { misses_in_stories += 1 }
+    drill.reply(true)
+    drill.go_on(drill.gaps_answered())
+  }
+
+  pairs =
+    drill.deck.cards.map(card => (read_out(card.contrast.told), read_out(card.contrast.retold)))
+  expect Set.of(pairs).size == pairs.size
+  expect pairs.size + drill.deck.learned < misses_in_stories
 }
