@@ -80,7 +80,11 @@ pub fn is_a_or_an(choice: Str) -> Bool { choice == "a" or choice == "an" }
 
 pub fn Opinion.mark(self, choice: Str) -> Mark {
   if @answers.has(choice) { return :right }
-  if is_a_or_an(choice) and @answers.any(answer => is_a_or_an(answer)) { :wrong_sound } else { :miss }
+  if is_a_or_an(choice) and @answers.any(answer => is_a_or_an(answer)) {
+    :wrong_sound
+  } else {
+    :miss
+  }
 }
 
 fn Opinion.is_at_odds_with_noun(self, choice: Str) -> Bool {
@@ -115,14 +119,17 @@ pub fn Opinion.fact(self, choice: Str) -> Str {
 
 // In the order of the progress screen.
 pub table Finding | words: Str {
-  noun | "It was the noun."
-  situation | "It was the situation."
-  slip | "You knew that! Only the little word slipped."
+  noun            | "It was the noun."
+  situation       | "It was the situation."
+  slip            | "You knew that! Only the little word slipped."
 }
 
 pub fn Opinion.finding(self, choice: Str, reply: Bool) -> Finding {
   is_right = reply == @question(choice).1
-  if not @is_at_odds_with_noun(choice) { return if is_right { :slip } else { :situation } }
+  if not @is_at_odds_with_noun(choice) {
+    return if is_right { :slip } else { :situation }
+  }
+
   if not is_right { return :noun }
   if @situation is :mentioned | :only_one { :situation } else { :slip }
 }

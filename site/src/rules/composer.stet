@@ -115,6 +115,7 @@ fn tell_plots(edit rng: Rng, cast: Cast, take plots: List<Plot>, focus: Focus) -
   rng.shuffle(edit plots)
   var threads = List<List<Beat>>()
   for (wish, telling) in outline(edit rng, focus) {
+    // Each thread brings in its own stuff, so they can be told in any order.
     invariant every thread in threads { introduces_its_stuff([], thread) }
 
     position =
@@ -134,16 +135,7 @@ proof fn threads_can_be_joined(threads: [List<Beat>]) {
   require every thread in threads { introduces_its_stuff([], thread) }
   claim introduces_its_stuff([], threads.flat_map(thread => thread))
 
-  if threads.last() is some(last) {
-    earlier = threads[..threads.size - 1]
-    threads_can_be_joined(earlier)
-    beats_can_be_joined(earlier.flat_map(thread => thread), last)
-  }
-}
-
-proof fn beats_can_be_joined(first: [Beat], second: [Beat]) {
-  require introduces_its_stuff([], first) and introduces_its_stuff([], second)
-  claim introduces_its_stuff([], first + second)
+  if not threads.is_empty() { threads_can_be_joined(threads[..threads.size - 1]) }
 }
 
 fn glance_at(cast: Cast, fixture: Fixture) -> Beat {

@@ -316,6 +316,12 @@ pub fn a_pass_needs_both_sides(
     return proof_only(drill.deck.follows_miss(before, pair, now + 1) and drill.is_at_a_beginning())
   }
 
+  // She's now on the other side of the same pair, and the deck is as it was.
+  prove drill.phase == :choosing and drill.deck == before and drill.gaps_answered() == now + 1
+  prove drill.revisit is some(next)
+    and next.contrast == pair
+    and next.is_second_half()
+    and drill.puzzle() == revisit.half(true)
   drill.choose(second)
   drill.reply(reply)
   drill.go_on(seed)
