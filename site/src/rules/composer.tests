@@ -85,3 +85,16 @@ test "every reason comes up within a few days" {
 
   expect seen.size == Reason.all.size
 }
+
+test "no rewrite calls a thing new just after bringing it in by another name" {
+  (place, wrongly_taught) = each(
+    (Place.classroom, "Emma brings an atlas to school. Olia opens a book."),
+    (Place.playground, "Olia picks up some cardboard. Emma puts rubbish in a big bag."),
+    (Place.bedroom, "Olia makes up a Ukrainian song. Olia records music on her tablet."),
+  )
+  for seed in 0..300 {
+    for puzzle in puzzles(place, :situations, seed) {
+      expect not read_out(contrast(puzzle).retold).ends_with(wrongly_taught)
+    }
+  }
+}
