@@ -19,6 +19,17 @@ const places: List<(Text, Text, Text)> = [
   ("bedroom", "door", "window lamp"),
 ]
 
+// Each of these words can refer to any of the things beside it, and the reverse.
+const other_names: List<(Text, Text)> = [
+  ("book", "atlas dictionary"),
+  ("egg", "omelette"),
+  ("email", "letter poem"),
+  ("letter", "poem"),
+  ("music", "song"),
+  ("rubbish", "cardboard wood"),
+  ("teddy", "elephant unicorn"),
+]
+
 fn is_among(word: Str, list: Str) -> Bool { " {list} ".contains(" {word.replace(" ", "_")} ") }
 
 pub fn a_or_an(phrase: Str) -> Str {
@@ -36,8 +47,19 @@ fn without_colours(text: Str) -> Text {
 
 pub type Situation = new | mentioned | among_three | only_one | usual
 
+fn has_word(opening: Str, noun: Str) -> Bool {
+  opening.contains(" {noun} ") or opening.contains(" {noun}.")
+}
+
+fn has_it_by_another_name(opening: Str, noun: Str) -> Bool {
+  other_names.any(((name, things)) => {
+    is_among(noun, things) and has_word(opening, name)
+      or noun == name and things.words().list().any(thing => has_word(opening, thing))
+  })
+}
+
 fn situation_after(opening: Str, noun: Str) -> Situation {
-  if opening.contains(" {noun} ") or opening.contains(" {noun}.") { return :mentioned }
+  if has_word(opening, noun) { return :mentioned }
 
   // The last letter may change in the plural.
   if opening.contains("three {noun[..noun.size - 1]}") { return :among_three }
@@ -68,6 +90,7 @@ pub fn opinion_of(lines: [Text], phrase: Str, noun: Str) -> Opinion {
     :mentioned if is_partial => ["the"] + nothing
     :mentioned | :only_one => ["the"]
     :usual => a + ["the"] + nothing
+    :new if has_it_by_another_name(opening, noun) => a + ["the"] + nothing
     :new | :among_three => a + nothing
   }
 
