@@ -122,7 +122,7 @@ fn tell_plots(edit rng: Rng, cast: Cast, take plots: List<Plot>, focus: Focus) -
       plots.find_where(plot => plot.things.any(thing => wish.is_met_by(thing))) else continue
     plot = plots.remove(position)
     thing = pick(edit rng, plot.things.filter(thing => wish.is_met_by(thing)))
-    stand_in = rng.choice(plot.things.filter(other => other.noun != thing.noun))
+    stand_in = rng.choice(plot.things.filter(other => not other.noun.could_be(thing.noun)))
     threads.push(tell(cast, plot, thing, stand_in, telling))
   }
 

@@ -219,7 +219,7 @@ const playground = Scene {
       ],
     ),
     plot(
-      [plain(:wood), plain(:cardboard), plain(:rubbish)],
+      [plain(:wood), plain(:cardboard), plain(:rubbish), plain(:glove)],
       ["Someone drops _.", "[hero] picks up _.", "[friend] puts _ in a big bag."],
     ),
   ],

@@ -145,6 +145,23 @@ pub fn Noun.plural(self) -> Text {
   if word.ends_with("s") or word.ends_with("ch") { "{word}es" } else { "{word}s" }
 }
 
+table can_be_called(thing: Noun, name: Noun) -> Bool {
+  :atlas or :dictionary | :book    => true
+  :omelette             | :egg     => true
+  :email or :poem       | :letter  => true
+  :poem                 | :email   => true
+  :song                 | :music   => true
+  :cardboard or :wood   | :rubbish => true
+  :elephant or :unicorn | :teddy   => true
+  _                     | _        => false
+}
+
+// Whether a reader might take the two for one thing, as in "Emma brings an atlas. Olia opens the
+// book."
+pub fn Noun.could_be(self, other: Noun) -> Bool {
+  self == other or can_be_called(self, other) or can_be_called(other, self)
+}
+
 // The words that follow an article, such as "old key".
 pub data Phrase { noun: Noun, adjective: Adjective? = none }
 pub Phrase is Json
