@@ -1,4 +1,4 @@
-import ./samples { drops, has_one, has_three, in_the }
+import ./samples { drops, has_one, has_three, in_the, spills }
 
 test "the wrong one of a and an is only a slip of sound where one of them belongs" {
   expect verdict(drops([], :egg), :an) == :right
@@ -38,4 +38,11 @@ test "a unique thing, or one of three, brings a question about how many there ar
   expect question(suns, :the) == :is_there_only_one
   expect diagnose(suns, :the, true) == :situation
   expect diagnose(suns, :the, false) == :slip
+}
+
+test "a for stuff isn't put down to the situation where nothing would have been right" {
+  puzzle = spills([has_one(:rice)], :rice)
+  expect puzzle.answers() == [:the, :nothing] and question(puzzle, :a) == :can_you_count_it
+  expect diagnose(puzzle, :a, true) == :noun
+  expect diagnose(puzzle, :a, false) == :slip
 }
