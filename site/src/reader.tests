@@ -154,5 +154,7 @@ pub fn Opinion.finding(self, choice: Str, reply: Bool) -> Finding {
   }
 
   if not is_right { return :noun }
-  if @situation is :mentioned | :only_one { :situation } else { :slip }
+
+  // She knows the noun, so the situation is to blame only if the gap needed "the".
+  if @answers == ["the"] { :situation } else { :slip }
 }

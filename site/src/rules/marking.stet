@@ -117,6 +117,17 @@ pub proof fn the_question_is_fair(puzzle: Puzzle, choice: Article, reply: Bool) 
   claim if asked == :can_you_count_it { puzzle.noun().kind != :either }
 }
 
+// If she turns out to know the noun, then the situation is blamed just when mending what her choice
+// said about the noun would still have left it wrong.
+pub proof fn the_situation_is_blamed_only_if_it_mattered(puzzle: Puzzle, choice: Article) {
+  require verdict(puzzle, choice) == :miss and question(puzzle, choice) == :can_you_count_it
+
+  spec mended = if choice == :nothing { a_or_an(puzzle.gap.phrase) } else { Article.nothing }
+  spec right_reply = puzzle.gap.phrase.noun.kind != :uncountable
+
+  claim (diagnose(puzzle, choice, right_reply) == :situation) == not puzzle.accepts(mended)
+}
+
 // Which question a miss brings and what each reply shows, in terms of the word list and the lines.
 pub proof fn the_question_finds_the_cause(puzzle: Puzzle, choice: Article, reply: Bool) {
   require verdict(puzzle, choice) == :miss
