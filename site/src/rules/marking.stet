@@ -53,6 +53,8 @@ fn mistakes_the_noun(puzzle: Puzzle, choice: Article) -> Bool {
 // Whether the choice treats something known as new, or something new as known.
 fn mistakes_the_situation(puzzle: Puzzle, choice: Article) -> Bool {
   match puzzle.standing() {
+    // "Spills rice" may treat it as new, so all that's wrong with "a rice" is the counting.
+    :mentioned if puzzle.gap.takes_part and puzzle.noun().kind == :uncountable => false
     :mentioned | :only_one => choice != :the
     :new | :one_of_three => choice == :the
     :usual => false
@@ -161,7 +163,7 @@ pub proof fn the_question_finds_the_cause(puzzle: Puzzle, choice: Article, reply
   claim diagnose(puzzle, choice, reply)
     == if reply != asked.true_reply(puzzle) {
       if asked == :can_you_count_it { Cause.noun } else { Cause.situation }
-    } else if asked == :can_you_count_it and is_known {
+    } else if asked == :can_you_count_it and is_known and not puzzle.accepts(:nothing) {
       Cause.situation
     } else {
       Cause.slip
