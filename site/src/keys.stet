@@ -14,12 +14,15 @@ const commands: List<Command<Action>> = [
   Command { id: :reply(false), label: "No", keys: "n" },
 ]
 
-var listener = Listener()
-
 // A key that's held down mustn't answer the next gap too.
+fn action_for(event: KeyEvent) -> Action? {
+  if event.repeat { return none }
+  var listener = Listener()
+  listener.press(event, commands)
+}
+
 pub fn press(event: KeyEvent) {
-  if event.repeat { return }
-  match @listener.press(event, commands) {
+  match action_for(event) {
     some(:choose(article)) => state.choose(article)
     some(:reply(is_yes)) => state.reply(is_yes)
     none => {}
