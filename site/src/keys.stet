@@ -14,11 +14,20 @@ const commands: List<Command<Action>> = [
   Command { id: :reply(false), label: "No", keys: "n" },
 ]
 
+// A Ukrainian layout types "н" with the Y key, so such a key stands for its English letter.
+fn in_english(event: KeyEvent) -> KeyEvent {
+  if event.key.char_count() < event.key.size and event.code.strip_prefix("Key") is some(letter) {
+    return KeyEvent { ..event, key: letter.lower_ascii() }
+  }
+
+  event
+}
+
 // A key that's held down mustn't answer the next gap too.
 fn action_for(event: KeyEvent) -> Action? {
   if event.repeat { return none }
   var listener = Listener()
-  listener.press(event, commands)
+  listener.press(in_english(event), commands)
 }
 
 pub fn press(event: KeyEvent) {
