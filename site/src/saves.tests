@@ -1,10 +1,43 @@
 // What a press does when the save isn't what the page is showing.
 import json
-import test_tabs { css, open_tab }
-import ./pupil { answer, play_until, story }
+import test_tabs { BrowserTab, css, open_tab, wait }
+import ./pupil { answer, open_at, play_until, story }
 import ./rules/drill { Drill }
 
 with test_tabs
+
+type Press = key(Text) | button(Text)
+
+// Every shortcut, and every button with words that's on the screen.
+fn presses(tab: BrowserTab) -> List<Press> {
+  labels = tab.texts(css("main button:enabled")).filter(label => not label.is_empty())
+  ["1", "2", "3", "4", "y", "n", "enter"].map(name => Press.key(name))
+    + labels.map(label => Press.button(label))
+}
+
+fn Press.make(self, tab: BrowserTab) {
+  wait(1s)
+  match self {
+    :key(name) => tab.press(name)
+    :button(label) => tab.click(css("main button", text: label))
+  }
+}
+
+// The first time that a pupil who always says "the" reaches each phase, in a story and in a
+// revisit.
+fn moments() -> List<Drill> {
+  var found = Map<(Text, Bool), Drill>(), drill = Drill()
+  while drill.day == 1 {
+    _ = found.get_or_insert((json.encode(drill.phase), drill.revisit is none), drill)
+    match drill.phase {
+      :choosing => drill.choose(:the)
+      :questioned(_) => drill.reply(true)
+      else => drill.go_on(drill.gaps_answered())
+    }
+  }
+
+  found.values()
+}
 
 test "a tab that has fallen behind doesn't mark her answer against a gap that she hasn't seen" {
   tab = open_tab("/")
@@ -16,4 +49,18 @@ test "a tab that has fallen behind doesn't mark her answer against a gap that sh
   tab.click("the")
   expect story(tab).last() == "Olia finds ? uniform on her chair."
   expect tab.texts(css(".skill .figure"))[0] == "4 of 4 right"
+}
+
+test "no press changes a save that has moved on from what the page is showing" {
+  set_time_limit(120s)
+  shown = each(moments())
+  tab = open_at(shown)
+  for press in presses(tab) {
+    for saved in moments().filter(drill => drill != shown).map(drill => json.encode(drill)) {
+      tab.store(:local, "drill", json.encode(shown))
+      tab.store(:local, "drill", saved, is_heard: false)
+      press.make(tab)
+      expect tab.stored(:local, "drill") == saved
+    }
+  }
 }
