@@ -15,14 +15,7 @@ with Voice = BrowserVoice {}
 // the first: nothing else makes a blank drill, apart from a first visit, and nothing else saves.
 claim before state.start_over() { dialog.confirm(accept: "Erase") returned true }
 claim never uses Drill.new except [state.saved, state.start_over]
-
-claim never uses Storage.set except [
-  state.choose,
-  state.reply,
-  state.go_on,
-  state.start_over,
-  state.set_shows_ukrainian,
-]
+claim never uses Storage.set except [state.take_step, state.start_over, state.set_shows_ukrainian]
 
 table Screen | label: Str {
   story      | "Story"

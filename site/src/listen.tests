@@ -2,9 +2,9 @@ import test_tabs { css, open_tab }
 import ./pupil { answer, miss }
 import ./voice { Voice }
 
-type FakeVoice { is_there: Bool = true }
+pub data FakeVoice { is_there: Bool = true }
 
-FakeVoice is Voice {
+pub FakeVoice is Voice {
   fn is_available(self) -> Bool { @is_there }
 
   fn say(self, _text: Str) {}

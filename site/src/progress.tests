@@ -105,3 +105,15 @@ test "the drill goes on when nothing can be saved" {
   answer(tab, ["an", "the"])
   expect scores(tab)[0] == "2 of 2 right"
 }
+
+test "steps that couldn't be saved aren't undone by an older save, and are saved once there's room" {
+  tab = open_tab("/")
+  answer(tab, ["an"])
+  tab.set_storage_full(true)
+  answer(tab, ["the", "nothing"])
+  expect scores(tab)[0] == "3 of 3 right"
+  tab.set_storage_full(false)
+  answer(tab, ["the"])
+  tab.reload()
+  expect scores(tab)[0] == "4 of 4 right"
+}

@@ -1,10 +1,12 @@
 // What a press does when the save isn't what the page is showing.
 import json
 import test_tabs { BrowserTab, css, open_tab, wait }
+import ./listen { FakeVoice }
 import ./pupil { answer, open_at, play_until, story }
 import ./rules/drill { Drill }
+import ./voice { Voice }
 
-with test_tabs
+with test_tabs, Voice = FakeVoice {}
 
 type Press = key(Text) | button(Text)
 

@@ -11,13 +11,21 @@ pub live shows_ukrainian = @saved_help.value
 
 pub fn set_shows_ukrainian(is_on: Bool) { @saved_help.set(is_on) }
 
-pub fn choose(choice: Article) { @saved.change(it => it.choose(choice)) }
+// A press is meant for what she can see. If another tab has moved on without this one hearing, the
+// page just catches up.
+fn take_step(step: pure fn(edit Drill)) {
+  shown = copy @drill
+  @saved.read_again()
+  if @drill == shown { @saved.change(it => step(edit it)) }
+}
 
-pub fn reply(is_yes: Bool) { @saved.change(it => it.reply(is_yes)) }
+pub fn choose(choice: Article) { take_step(it => it.choose(choice)) }
+
+pub fn reply(is_yes: Bool) { take_step(it => it.reply(is_yes)) }
 
 pub fn go_on() {
   seed = Random.below(1_000_000_000)
-  @saved.change(it => it.go_on(seed))
+  take_step(it => it.go_on(seed))
 }
 
 pub fn start_over() { @saved.set(Drill()) }
