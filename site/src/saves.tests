@@ -2,7 +2,7 @@
 import json
 import test_tabs { BrowserTab, css, open_tab, wait }
 import ./listen { FakeVoice }
-import ./pupil { answer, open_at, play_until, story }
+import ./pupil { answer, open_at, open_saved, play_until, story }
 import ./rules/drill { Drill }
 import ./voice { Voice }
 
@@ -65,4 +65,16 @@ test "no press changes a save that has moved on from what the page is showing" {
       expect tab.stored(:local, "drill") == saved
     }
   }
+}
+
+// As a later version of the page might have saved it, with a word that this one lacks.
+fn unreadable_save() -> Text {
+  json.encode(play_until(Drill(), drill => drill.day == 3)).replace(`"noun":"`, `"noun":"new_`)
+}
+
+test "a save that can't be read isn't replaced by day 1 without a word" {
+  tab = open_saved(unreadable_save())
+  tab.press("2")
+  expect tab.stored(:local, "drill") == unreadable_save()
+  expect tab.is_visible("We can’t open your saved progress.") and story(tab).is_empty()
 }
