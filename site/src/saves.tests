@@ -78,3 +78,24 @@ test "a save that can't be read isn't replaced by day 1 without a word" {
   expect tab.stored(:local, "drill") == unreadable_save()
   expect tab.is_visible("We can’t open your saved progress.") and story(tab).is_empty()
 }
+
+fn open_and_replace(screen: Str, saved: Str, is_heard: Bool) -> BrowserTab {
+  tab = open_at(Drill())
+  tab.click(screen)
+  tab.store(:local, "drill", saved, is_heard: is_heard)
+  tab
+}
+
+test "no press on any screen replaces a save that can't be read, whenever it turns up" {
+  set_time_limit(120s)
+  good = json.encode(Drill())
+  saved =
+    each(unreadable_save(), good.first_bytes(200), good.replace(`"right":0`, `"right":7`), "\{\}")
+  (screen, is_heard) = (each("Story", "Progress"), each(true, false))
+  for press in presses(open_and_replace(screen, saved, is_heard)) {
+    tab = open_and_replace(screen, saved, is_heard)
+    press.make(tab)
+    expect tab.stored(:local, "drill") == saved
+    tab.close()
+  }
+}
