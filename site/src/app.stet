@@ -6,6 +6,7 @@ import ./state
 import ./views/practice { Practice }
 import ./views/progress { Progress }
 import ./views/try_it { TryIt }
+import ./views/unreadable { Unreadable }
 import ./views/word_list { WordList }
 import ./voice { BrowserVoice, Voice }
 
@@ -44,6 +45,7 @@ view Page() {
     <main>
       <tabs.Panel id="screens">
         match @screen {
+          :story | :progress if state.is_unreadable => <Unreadable/>
           :story => <Practice/>
           :try_it => <TryIt/>
           :words => <WordList/>

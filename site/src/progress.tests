@@ -88,12 +88,14 @@ test "two tabs share one pupil's progress, and the one that's asking loses none 
   expect scores(first)[0] == "3 of 3 right" and scores(second)[0] == "3 of 3 right"
 }
 
-test "a damaged save starts the first story, and is kept aside" {
+test "a damaged save gives way to the first story once she agrees, and is kept aside" {
   tab = open_tab("/")
   answer(tab, ["an"])
   damaged = saved_drill(tab).replace(`"right":1`, `"right":7`)
   tab.store(:local, "drill", damaged)
   tab.reload()
+  tab.click("Start over")
+  tab.click("Erase")
   expect story(tab).size == 2
   tab.click("an")
   expect tab.stored(:local, "drill.unread") == damaged

@@ -25,6 +25,11 @@ fn Press.make(self, tab: BrowserTab) {
   }
 }
 
+fn replace_save(tab: BrowserTab, shown: Str, saved: Str, is_heard: Bool) {
+  tab.store(:local, "drill", shown)
+  tab.store(:local, "drill", saved, is_heard: is_heard)
+}
+
 // The first time that a pupil who always says "the" reaches each phase, in a story and in a
 // revisit.
 fn moments() -> List<Drill> {
@@ -57,10 +62,10 @@ test "no press changes a save that has moved on from what the page is showing" {
   set_time_limit(120s)
   shown = each(moments())
   tab = open_at(shown)
+  others = moments().filter(drill => drill != shown).map(drill => json.encode(drill))
   for press in presses(tab) {
-    for saved in moments().filter(drill => drill != shown).map(drill => json.encode(drill)) {
-      tab.store(:local, "drill", json.encode(shown))
-      tab.store(:local, "drill", saved, is_heard: false)
+    for saved in others {
+      replace_save(tab, json.encode(shown), saved, false)
       press.make(tab)
       expect tab.stored(:local, "drill") == saved
     }
@@ -79,23 +84,28 @@ test "a save that can't be read isn't replaced by day 1 without a word" {
   expect tab.is_visible("We can’t open your saved progress.") and story(tab).is_empty()
 }
 
-fn open_and_replace(screen: Str, saved: Str, is_heard: Bool) -> BrowserTab {
-  tab = open_at(Drill())
-  tab.click(screen)
-  tab.store(:local, "drill", saved, is_heard: is_heard)
-  tab
-}
-
 test "no press on any screen replaces a save that can't be read, whenever it turns up" {
   set_time_limit(120s)
   good = json.encode(Drill())
   saved =
     each(unreadable_save(), good.first_bytes(200), good.replace(`"right":0`, `"right":7`), "\{\}")
-  (screen, is_heard) = (each("Story", "Progress"), each(true, false))
-  for press in presses(open_and_replace(screen, saved, is_heard)) {
-    tab = open_and_replace(screen, saved, is_heard)
+  is_heard = each(true, false)
+  tab = open_tab("/")
+  tab.click(each("Story", "Progress"))
+  replace_save(tab, good, saved, is_heard)
+  for press in presses(tab) {
+    replace_save(tab, good, saved, is_heard)
     press.make(tab)
     expect tab.stored(:local, "drill") == saved
-    tab.close()
+    tab.press("escape")
   }
+}
+
+test "she can start over from a save that can't be read, even when nothing can be saved" {
+  tab = open_saved(unreadable_save())
+  tab.set_storage_full(true)
+  tab.click("Start over")
+  tab.click("Erase")
+  answer(tab, ["an", "the"])
+  expect tab.texts(css(".skill .figure"))[0] == "2 of 2 right"
 }

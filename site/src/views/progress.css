@@ -36,7 +36,3 @@
   font-family: var(--font-story);
   font-size: 1.1rem;
 }
-
-.start-over {
-  justify-self: start;
-}

@@ -1,31 +1,21 @@
 // How she's doing, for her or for a teacher.
-import widgets/dialog
 import ../rules/deck { Card }
 import ../rules/marking { Cause }
 import ../state
 import ../wording { Wording, both }
 import ./say { Say }
 import ./skills { Bar, Skills }
+import ./start_over { StartOver }
 
 pub view Progress() {
   <div class="two-columns">
     <div class="column">
       <Skills/>
       <Causes/>
-      <button class="start-over" on.click={await ask_to_start_over()}>"Start over"</button>
+      <StartOver/>
     </div>
     <Waiting/>
   </div>
-}
-
-fn ask_to_start_over() {
-  is_sure = await dialog.confirm(
-    "Start over from day 1?",
-    detail: "Your scores will be erased. Твої результати буде стерто.",
-    accept: "Erase",
-    is_destructive: true,
-  )
-  if is_sure { state.start_over() }
 }
 
 table describe(cause: Cause) -> Wording {

@@ -1,0 +1,3 @@
+.start-over {
+  justify-self: start;
+}
