@@ -23,6 +23,12 @@ pub fn play_until(take drill: Drill, is_wanted: fn(Drill) -> Bool) -> Drill {
   panic("that gap never came")
 }
 
+// The gap's sentence and the line above it, as the page shows them before she answers.
+pub fn last_lines(drill: Drill) -> Text {
+  (opening, gap) = (drill.puzzle().opening, drill.puzzle().gap)
+  "{opening[opening.size - 1].text()} {gap.frame.before}? {gap.phrase.text()}{gap.frame.after}"
+}
+
 pub fn story(tab: BrowserTab) -> List<Text> { tab.texts(css(".notebook li")) }
 
 pub fn coach_says(tab: BrowserTab) -> List<Text> { tab.texts(css(".response .note .english")) }
