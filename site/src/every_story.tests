@@ -9,7 +9,7 @@ import ./rules/reading { Reading }
 import ./rules/scenes { scene }
 import ./rules/words { Phrase }
 
-fn expect_reader_agrees(puzzle: Puzzle) {
+pub fn expect_reader_agrees(puzzle: Puzzle) {
   lines = (puzzle.opening + [puzzle.gap.filled(:the)]).map(line => line.text())
   opinion = opinion_of(lines, puzzle.gap.phrase.text(), puzzle.noun().word)
   expect (lines, opinion.answers) == (lines, puzzle.answers().map(answer => "{answer.name}"))

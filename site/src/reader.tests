@@ -6,6 +6,9 @@ const uncountable = "bread broccoli cardboard glitter homework honey jewellery m
 
 const portions = "borshch cake chocolate ice_cream juice pizza tea"
 
+// These may take only some of the stuff.
+const verbs_like_spill = "eats shares spills sticks wipes"
+
 const unlike_their_letter =
   "European honest hourglass MP3 one-pound UFO Ukrainian ukulele unicorn " + "uniform useful X-ray"
 
@@ -15,7 +18,7 @@ const places: List<(Text, Text, Text)> = [
   ("street", "", "bus"),
   ("classroom", "door clock teacher", "window"),
   ("canteen", "clock head_teacher", "cook salt bread"),
-  ("playground", "head_teacher", "slide rubbish"),
+  ("playground", "head_teacher", "slide rubbish ball"),
   ("bedroom", "door", "window lamp"),
 ]
 
@@ -80,8 +83,7 @@ pub data Opinion { noun: Text, situation: Situation, answers: List<Text> }
 pub fn opinion_of(lines: [Text], phrase: Str, noun: Str) -> Opinion {
   (opening, sentence) = (without_colours(lines[..lines.size - 1].join(" ")), lines[lines.size - 1])
   is_stuff = is_among(noun, uncountable) or is_among(noun, portions)
-  is_partial =
-    sentence.contains(" spills ") or sentence.contains(" sticks ") or sentence.contains(" eats ")
+  is_partial = sentence.words().list().any(word => is_among(word, verbs_like_spill))
   a: List<Text> = if is_among(noun, uncountable) { [] } else { [a_or_an(phrase)] }
   nothing: List<Text> = if is_stuff { ["nothing"] } else { [] }
 

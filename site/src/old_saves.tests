@@ -1,0 +1,46 @@
+// Each file in old_saves was written by an earlier version of the page.
+import json
+import test_tabs { css }
+import ./every_story { expect_reader_agrees }
+import ./pupil { open_saved }
+import ./rules/drill { Drill }
+
+const saves = embed "old_saves/"
+
+fn each_save() -> Text { saves[each(0..saves.size)].1.utf8_lossy() }
+
+fn score_in(saved: json.Node, skill: Str) -> Text {
+  tally = saved.at("scores").at(skill)
+  "{tally.at("right").int()} of {tally.at("tried").int()} right"
+}
+
+test "every old save opens with its scores and its pairs" with test_tabs {
+  text = each_save()
+  saved = json.parse(text)
+  tab = open_saved(text)
+  expect tab.texts(css(".skill .figure"))
+    == [score_in(saved.root(), "meaning"), score_in(saved.root(), "sound")]
+
+  tab.click("Progress")
+  listed = tab.texts(css(".cards .sentence"))
+  for card in saved.at("deck").at("cards").items() {
+    gap = card.at("contrast").at("told").at("gap")
+    start = "{gap.at("frame").at("before").text()}___ {gap.at("phrase").at("noun").text()}"
+    expect listed.any(sentence => sentence.starts_with(start))
+  }
+}
+
+test "the reader accepts the same articles as the page, at every gap that an old save holds" {
+  drill = json.decode<Drill>(each_save())
+  expect_reader_agrees(drill.puzzle())
+  for card in drill.deck.cards {
+    expect_reader_agrees(card.contrast.told)
+    expect_reader_agrees(card.contrast.retold)
+  }
+
+  var reading = copy drill.reading
+  while not reading.to_come.is_empty() {
+    reading.move_on(reading.puzzle.best_answer())
+    expect_reader_agrees(reading.puzzle)
+  }
+}
