@@ -1,12 +1,15 @@
 // Gaps where a teacher has said which articles are natural.
 import json
 import test_tabs { BrowserTab, css }
-import ./pupil { answer, coach_says, last_lines, open_at, play_until, story }
+import ./pupil { coach_says, last_lines, open_at, open_saved, play_until, story }
 import ./rules/drill { Drill }
 
 with test_tabs
 
 const popcorn_save: [u8] = embed "old_saves/shares_popcorn.json"
+const paint_save: [u8] = embed "old_saves/refused_paint.json"
+const ball_save: [u8] = embed "old_saves/refused_ball.json"
+const revisit_save: [u8] = embed "old_saves/refused_in_third_revisit.json"
 
 const wipes_paint = "Oh no! Olia steps in paint. Olia wipes ? paint off her shoe."
 
@@ -52,6 +55,14 @@ test "in a pair that's already saved, both count after shares, where the popcorn
   expect tab.texts(css(".revisit .current li"))[1] == "Danylo puts some chocolate in his pocket."
   tab.click("nothing")
   expect tab.texts(css(".accepted")) == ["nothing"]
+}
+
+test "a save that's in the middle of a miss that now counts opens with her answer praised" {
+  (saved, other) = each((paint_save, "“the”"), (ball_save, "“a”"), (revisit_save, "“the”"))
+  tab = open_saved(saved.utf8_lossy())
+  expect coach_says(tab)[0] == "Yes! And {other} is right here too."
+  tab.click("Next")
+  expect tab.is_enabled("the")
 }
 
 test "a ball is usual in the playground, until the story brings in one or three" {

@@ -3,7 +3,7 @@
 import json { Json }
 import random { Rng }
 import ./cast { Cast }
-import ./places { Place }
+import ./places { Place, usually_has }
 import ./scenes { Fixture, Plot, scene }
 import ./story { Gap, Line }
 import ./words { Phrase }
@@ -109,12 +109,12 @@ fn tell(cast: Cast, plot: Plot, thing: Phrase, stand_in: Phrase?, telling: Telli
 }
 
 // Tells each wish with a plot of its own. A wish that no remaining plot can meet is passed over.
-fn tell_plots(edit rng: Rng, cast: Cast, take plots: List<Plot>, focus: Focus) -> List<Beat> {
+fn tell_plots(edit rng: Rng, place: Place, cast: Cast, focus: Focus) -> List<Beat> {
   claim introduces_its_stuff([], result)
 
+  var plots = scene(place).plots, threads = List<List<Beat>>(), has_something_new = false
   rng.shuffle(edit plots)
-  var threads = List<List<Beat>>()
-  for (wish, telling) in outline(edit rng, focus) {
+  for (wish, planned) in outline(edit rng, focus) {
     // Each thread brings in its own stuff, so they can be told in any order.
     invariant every thread in threads { introduces_its_stuff([], thread) }
 
@@ -123,6 +123,18 @@ fn tell_plots(edit rng: Rng, cast: Cast, take plots: List<Plot>, focus: Focus) -
     plot = plots.remove(position)
     thing = pick(edit rng, plot.things.filter(thing => wish.is_met_by(thing)))
     stand_in = rng.choice(plot.things.filter(other => not other.noun.could_be(thing.noun)))
+
+    // The last thing has to be a new one, if all the others were usual here or had a lead-in.
+    telling = if planned == :one_of_three and not has_something_new {
+      Telling.first_only
+    } else {
+      planned
+    }
+
+    if telling is :first_only | :both_sentences and not usually_has(place, thing.noun) {
+      has_something_new = true
+    }
+
     threads.push(tell(cast, plot, thing, stand_in, telling))
   }
 
@@ -150,7 +162,7 @@ pub fn compose(place: Place, cast: Cast, focus: Focus, seed: Int) -> List<Beat> 
 
   var rng = random.new(seed)
   here = scene(place)
-  var beats = tell_plots(edit rng, cast, here.plots, focus)
+  var beats = tell_plots(edit rng, place, cast, focus)
 
   // A fixture may come between two mentions, so she has to look back further than one line.
   var fixtures = [pick(edit rng, here.unique)].list()

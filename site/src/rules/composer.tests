@@ -30,6 +30,14 @@ test "every story has something new, mentioned, unique and uncountable" (
   expect story.any(puzzle => puzzle.noun().kind.can_be_stuff())
 }
 
+// About one in a few hundred has rubbish and a ball, which are both usual there.
+test "a playground story has something new, even among things that are usual there" {
+  focus = each(Focus.all)
+  for seed in 0..1500 {
+    expect puzzles(:playground, focus, seed).any(puzzle => puzzle.standing() == :new)
+  }
+}
+
 test "every gap's rewrite has an opening, and shares no answer with a gap that has just one" (
   place: Place,
   focus: Focus,

@@ -52,7 +52,56 @@ pub spec fn Drill.keeps_progress_of(self, before: Drill) -> Bool {
     }
 }
 
-pub Drill is Json
+pub Drill is Json {
+  is_saved = true
+  version = 2
+
+  // The first version may be asking about a "miss" that now counts, such as "wipes paint". She's
+  // then told that she was right. Her scores and her pairs stay as they were saved.
+  fn upgrade(take old: DrillV1) -> Drill {
+    puzzle = puzzle_on_page(old.reading, old.revisit)
+    phase = match old.phase {
+      :questioned(choice) | :explained(choice, _) if not old.phase.fits(puzzle) =>
+        Phase.marked(choice)
+      else => old.phase
+    }
+
+    Drill {
+      day: old.day,
+      reading: old.reading,
+      revisit: old.revisit,
+      revisits_since_story: old.revisits_since_story,
+      deck: old.deck,
+      phase,
+      scores: old.scores,
+      causes: old.causes,
+      focus: old.focus,
+    }
+  }
+}
+
+type DrillV1 {
+  day: Size = 1,
+  reading: Reading,
+  revisit: Revisit? = none,
+  revisits_since_story: Int = 0,
+  deck: Deck = Deck(),
+  phase: Phase = :choosing,
+  scores: Scores = Scores {},
+  causes: Causes = Causes {},
+  focus: Focus = :anything,
+}
+  where match phase {
+    :marked(_) => phase.fits(puzzle_on_page(reading, revisit))
+    :story_over(_) => revisit is none
+    else => true
+  }
+
+pub DrillV1 is Json
+
+fn puzzle_on_page(reading: Reading, revisit: Revisit?) -> read Puzzle {
+  if revisit is some(open) { open.puzzle() } else { reading.puzzle }
+}
 
 // Everyone begins with the same story, which was picked for having one of each kind of gap.
 const first_seed = 74
@@ -61,9 +110,7 @@ pub fn Drill.new() -> Drill {
   Drill { reading: Reading(:kitchen, Cast { hero: :olia, friend: :emma }, :anything, first_seed) }
 }
 
-pub fn Drill.puzzle(self) -> read Puzzle {
-  if @revisit is some(revisit) { revisit.puzzle() } else { @reading.puzzle }
-}
+pub fn Drill.puzzle(self) -> read Puzzle { puzzle_on_page(@reading, @revisit) }
 
 // Whether she's on the first gap of a story or of a revisit.
 pub fn Drill.is_at_a_beginning(self) -> Bool {

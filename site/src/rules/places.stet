@@ -27,11 +27,11 @@ pub table has_only_one(place: Place, noun: Noun) -> Bool {
 // Whether the place usually has some of these. A speaker may then treat one as known or as new,
 // as in "open the window" and "open a window".
 pub table usually_has(place: Place, noun: Noun) -> Bool {
-  :kitchen or :classroom or :bedroom | :window                  => true
-  :kitchen                           | :milk or :honey          => true
-  :street                            | :bus                     => true
-  :canteen                           | :cook or :salt or :bread => true
-  :playground                        | :slide or :rubbish       => true
-  :bedroom                           | :lamp                    => true
-  _                                  | _                        => false
+  :kitchen or :classroom or :bedroom | :window                     => true
+  :kitchen                           | :milk or :honey             => true
+  :street                            | :bus                        => true
+  :canteen                           | :cook or :salt or :bread    => true
+  :playground                        | :slide or :rubbish or :ball => true
+  :bedroom                           | :lamp                       => true
+  _                                  | _                           => false
 }

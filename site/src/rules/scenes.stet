@@ -100,6 +100,7 @@ const street = Scene {
     plot(
       [plain(:paint), plain(:oil)],
       ["Someone spills _.", "Oh no! [hero] steps in _.", "[hero] wipes _ off [her] shoe."],
+      takes_part: true,
     ),
   ],
   unique: [fixture(:sun, "[hero] points at _.")],
@@ -165,6 +166,7 @@ const canteen = Scene {
     plot(
       [plain(:broccoli), plain(:bread), plain(:pizza), plain(:cake)],
       ["A boy gives [hero] _.", "[hero] puts _ on [her] plate.", "[hero] shares _ with [friend]."],
+      takes_part: true,
     ),
     plot(
       [plain(:fork), plain(:spoon), described(:empty, :cup)],
@@ -217,6 +219,7 @@ const playground = Scene {
         "[hero] puts _ in [her] pocket.",
         "Later, [hero] shares _ with [friend].",
       ],
+      takes_part: true,
     ),
     plot(
       [plain(:wood), plain(:cardboard), plain(:rubbish), plain(:glove)],

@@ -83,4 +83,29 @@ pub Article is Json
 pub Frame is Json
 pub Topic is Json
 pub Line is Json
-pub Gap is Json
+
+pub Gap is Json {
+  version = 2
+
+  // The first version didn't know that "wipe" and "share" are like "spill".
+  fn upgrade(take old: GapV1) -> Gap {
+    is_like_spill = old.frame.before.ends_with(" wipes ") or old.frame.before.ends_with(" shares ")
+    Gap {
+      frame: old.frame,
+      phrase: old.phrase,
+      takes_part: old.takes_part or is_like_spill,
+      lead_in: old.lead_in,
+      stand_in: old.stand_in,
+    }
+  }
+}
+
+data GapV1 {
+  frame: Frame,
+  phrase: Phrase,
+  takes_part: Bool = false,
+  lead_in: Frame,
+  stand_in: Phrase? = none,
+}
+
+pub GapV1 is Json
