@@ -33,3 +33,12 @@ test "three of a thing becomes some, on switching to a word that isn't counted" 
     == ["Olia sees some money.", "Olia takes a photo of the money."]
   expect tab.count(css(".starts button")) == 4
 }
+
+test "one of three cakes is a cake, though nothing is right too" {
+  tab = open_tab("/")
+  tab.click("Try it")
+  tab.click("cake")
+  expect after(tab, "Olia sees three cakes.") == "Olia takes a photo of a cake."
+  expect tab.texts(css(".also")) == ["Both are right here: a / nothing"]
+  expect after(tab, "Olia is in the street.") == "Olia takes a photo of – cake."
+}
