@@ -98,6 +98,9 @@ pub fn Puzzle.answers(self) -> List<Article> {
 pub fn Puzzle.best_answer(self) -> Article {
   claim @accepts(result)
 
+  // What the story has just counted isn't then spoken of as stuff.
+  claim if is_among_three(@opening, @noun()) and @noun().kind != :uncountable { result is :a | :an }
+
   reason = @reason()
   if reason.takes_the {
     :the
