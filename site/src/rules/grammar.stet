@@ -102,9 +102,10 @@ pub fn Puzzle.best_answer(self) -> Article {
   claim if is_among_three(@opening, @noun()) and @noun().kind != :uncountable { result is :a | :an }
 
   reason = @reason()
+  is_counted = reason.takes_a and @standing() == :one_of_three
   if reason.takes_the {
     :the
-  } else if reason.takes_nothing {
+  } else if reason.takes_nothing and not is_counted {
     :nothing
   } else {
     a_or_an(@gap.phrase)
