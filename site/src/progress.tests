@@ -1,7 +1,10 @@
 import test_tabs { BrowserTab, css, open_tab }
-import ./pupil { answer, miss, story }
+import ./pupil { answer, last_lines, miss, open_at, open_saved, story }
+import ./rules/drill { Drill }
 
 with test_tabs
+
+const email_save: [u8] = embed "old_saves/email_twice.json"
 
 fn scores(tab: BrowserTab) -> List<Text> { tab.texts(css(".skill .figure")) }
 
@@ -34,6 +37,42 @@ test "the progress screen counts each cause, and lists what will come back" {
     "Olia puts ___ apple in her lunch box.",
     "Olia finds ___ money under a napkin.",
   ]
+}
+
+// Misses the story's gap that comes after these lines, and any email that comes back before then.
+fn miss_email_after(edit drill: Drill, above: Str) {
+  for seed in 0..100_000 {
+    is_wanted = drill.phase == :choosing
+      and drill.revisit is none
+      and last_lines(drill).ends_with("{above} Taras sends ? email to Grandpa.")
+    drill.choose(
+      if is_wanted or drill.revisit is not none { :nothing } else { drill.puzzle().best_answer() }
+    )
+    drill.reply(true)
+    drill.go_on(seed)
+    if is_wanted { return }
+  }
+
+  panic("that gap never came")
+}
+
+fn missed_from_both_sides() -> Drill {
+  var drill = Drill()
+  miss_email_after(edit drill, "Taras is upstairs in the bedroom.")
+  miss_email_after(edit drill, "Taras writes an email.")
+  drill
+}
+
+test "a pair that she has missed from each side is listed once, even in an old save" {
+  tab = if each(true, false) {
+    open_at(missed_from_both_sides())
+  } else {
+    open_saved(email_save.utf8_lossy())
+  }
+
+  tab.click("Progress")
+  expect tab.texts(css(".cards .sentence")) == ["Taras sends ___ email to Grandpa."]
+  expect tab.texts(css(".cards .badge")) == ["0 of 2"]
 }
 
 test "starting over asks first" {
