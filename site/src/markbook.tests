@@ -4,6 +4,11 @@ import ./reader { Finding, Mark, is_a_or_an }
 // A sentence with its gap still empty, and the lines of its two openings.
 pub data Pair { sentence: Text, told: List<Text>, retold: List<Text> }
 
+// It makes no difference which side she missed.
+fn Pair.is_same_as(self, other: Pair) -> Bool {
+  @sentence == other.sentence and [@told, @retold].sorted() == [other.told, other.retold].sorted()
+}
+
 pub data Waiting { pair: Pair, due: Int, passes: Int }
 
 pub data Markbook {
@@ -33,7 +38,7 @@ pub fn Markbook.causes(self) -> List<Text> {
 fn Markbook.gaps_answered(self) -> Int { @meaning.size }
 
 fn Markbook.put_off(edit self, pair: Pair, gaps: Int, passes: Int) {
-  @waiting.retain(entry => entry.pair != pair)
+  @waiting.retain(entry => not entry.pair.is_same_as(pair))
   @waiting.push(Waiting { pair, due: @gaps_answered() + gaps, passes })
   @waiting.sort_by(entry => entry.due)
 }
@@ -41,10 +46,10 @@ fn Markbook.put_off(edit self, pair: Pair, gaps: Int, passes: Int) {
 pub fn Markbook.add_miss(edit self, pair: Pair) { @put_off(pair, 4, 0) }
 
 pub fn Markbook.add_pass(edit self, pair: Pair) {
-  if @waiting.any(entry => entry.pair == pair and entry.passes == 0) {
+  if @waiting.any(entry => entry.pair.is_same_as(pair) and entry.passes == 0) {
     @put_off(pair, 15, 1)
   } else {
-    @waiting.retain(entry => entry.pair != pair)
+    @waiting.retain(entry => not entry.pair.is_same_as(pair))
     @learned += 1
   }
 }

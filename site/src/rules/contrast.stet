@@ -37,6 +37,11 @@ pub fn Contrast.reads_like(self, other: Contrast) -> Bool {
     and @retold.opening == other.retold.opening
 }
 
+pub proof fn a_pair_is_the_same_from_either_side(pair: Contrast, other: Contrast) {
+  claim pair.reads_like(pair.reversed())
+  claim pair.reads_like(other) == pair.reads_like(other.reversed())
+}
+
 // Leaves out the lines that have no bearing on the gap.
 fn excerpt(puzzle: Puzzle) -> Puzzle {
   claim result.gap == puzzle.gap and result.standing() == puzzle.standing()

@@ -1,5 +1,8 @@
+import ./cast { Cast }
 import ./contrast { contrast }
-import ./samples { drops, frame, has_three, read_out, spills }
+import ./places { Place }
+import ./reading { Reading }
+import ./samples { both_sides, drops, frame, has_three, read_out, spills }
 import ./words { Phrase }
 
 test "a contrast comes back four gaps after a miss, and fifteen after a pass" {
@@ -76,4 +79,21 @@ test "pairs that differ in their sentence, their words or either opening wait ap
   var deck = Deck()
   for puzzle in puzzles { deck.miss(contrast(puzzle), 0) }
   expect deck.cards.size == puzzles.size
+}
+
+test "if she misses every gap of many stories, each pair that she has read waits just once" {
+  place = each(Place.all)
+  var deck = Deck(), seen = Set<List<Text>>()
+  for seed in 0..300 {
+    var reading = Reading(place, Cast { hero: :taras, friend: :grace }, :anything, seed)
+    loop {
+      pair = contrast(reading.puzzle)
+      deck.miss(pair, seed)
+      seen.add(both_sides(pair))
+      expect deck.cards.size == seen.size
+      if reading.to_come.is_empty() { break }
+      answers = reading.puzzle.answers()
+      reading.move_on(answers[seed % answers.size])
+    }
+  }
 }

@@ -1,5 +1,5 @@
 import random
-import ./samples { read_out }
+import ./samples { both_sides }
 import ./scores { Tally }
 
 fn answer_rightly(edit drill: Drill) {
@@ -137,8 +137,7 @@ test "however far behind she gets, no pair waits twice" {
     drill.go_on(drill.gaps_answered())
   }
 
-  pairs =
-    drill.deck.cards.map(card => (read_out(card.contrast.told), read_out(card.contrast.retold)))
+  pairs = drill.deck.cards.map(card => both_sides(card.contrast))
   expect Set.of(pairs).size == pairs.size
   expect pairs.size + drill.deck.learned < misses_in_stories
 }

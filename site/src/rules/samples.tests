@@ -1,4 +1,5 @@
 // Short ways to write lines and puzzles, for the rules' tests.
+import ./contrast { Contrast }
 import ./grammar { Puzzle }
 import ./places { Place }
 import ./story { Frame, Gap, Line }
@@ -33,3 +34,6 @@ pub fn spills(take opening: List<Line>, noun: Noun) -> Puzzle {
 pub fn read_out(puzzle: Puzzle) -> Text {
   (puzzle.opening + [puzzle.gap.filled(puzzle.best_answer())]).map(line => line.text()).join(" ")
 }
+
+// All that she can read of a pair, whichever side she missed.
+pub fn both_sides(pair: Contrast) -> List<Text> { [read_out(pair.told), read_out(pair.retold)].sorted() }
