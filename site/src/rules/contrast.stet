@@ -29,12 +29,13 @@ pub Contrast is Json
 
 pub fn Contrast.reversed(self) -> Contrast { Contrast { told: @retold, retold: @told } }
 
-// Whether she'd see no difference. A gap also carries a stand-in, which may never be shown.
+// Whether she'd see the same two sides, in either order. A gap also carries a stand-in, which may
+// never be shown.
 pub fn Contrast.reads_like(self, other: Contrast) -> Bool {
   @told.gap.phrase == other.told.gap.phrase
     and @told.gap.frame == other.told.gap.frame
-    and @told.opening == other.told.opening
-    and @retold.opening == other.retold.opening
+    and (@told.opening == other.told.opening and @retold.opening == other.retold.opening
+      or @told.opening == other.retold.opening and @retold.opening == other.told.opening)
 }
 
 pub proof fn a_pair_is_the_same_from_either_side(pair: Contrast, other: Contrast) {

@@ -12,15 +12,47 @@ pub data Card { contrast: Contrast, due: Int, has_passed_once: Bool = false }
 pub fn Card.is_for(self, contrast: Contrast) -> Bool { @contrast.reads_like(contrast) }
 
 pub type Deck { pub readonly cards: List<Card> = [], pub readonly learned: Int = 0 }
+  // Said of the type itself, this would be tested at each press, by comparing every two cards.
+  claim every method {
+    if has_each_pair_once(old @cards) { has_each_pair_once(@cards) }
+  }
+
+spec fn has_each_pair_once(cards: [Card]) -> Bool {
+  every later in 0..cards.size {
+    every earlier in 0..later { not cards[earlier].is_for(cards[later].contrast) }
+  }
+}
 
 pub Card is Json
-pub Deck is Json
+
+pub Deck is Json {
+  version = 2
+
+  // The first version may have a pair twice, and then the later card has what she did last.
+  fn upgrade(take old: DeckV1) -> Deck {
+    claim has_each_pair_once(result.cards) and result.learned == old.learned
+    claim every card in old.cards { result.holds(card.contrast) }
+
+    var cards = List<Card>()
+    for i, card in old.cards {
+      invariant has_each_pair_once(cards)
+      invariant every done in old.cards[..i] { cards.any(kept => kept.is_for(done.contrast)) }
+
+      cards.retain(earlier => not earlier.is_for(card.contrast))
+      cards.push(card)
+    }
+
+    Deck { cards, learned: old.learned }
+  }
+}
+
+data DeckV1 { cards: List<Card> = [], learned: Int = 0 }
+pub DeckV1 is Json
 
 pub fn Deck.new() -> Deck { Deck {} }
 
 pub fn Deck.holds(self, contrast: Contrast) -> Bool { @cards.any(card => card.is_for(contrast)) }
 
-// An older save may have a pair twice, and then the later card has what she did last.
 spec fn Deck.card_for(self, contrast: Contrast) -> Card? {
   @cards.last_where(card => card.is_for(contrast))
 }

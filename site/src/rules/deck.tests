@@ -50,16 +50,21 @@ test "a pair that she misses again in a later story waits once, and starts over"
   expect deck.cards.size == 1 and deck.learned == 0
 }
 
-test "a pair that an older save has twice goes by what she did last, and is then kept once" {
-  (first, again) = look_alikes()
+fn from_old_save(cards: [Card]) -> Deck { Deck.upgrade(DeckV1 { cards }) }
+
+test "a pair that an older save has twice is kept once, and goes by what she did last" {
+  (first, alike) = look_alikes()
+  again = each(alike, alike.reversed())
   passed = Card { contrast: first, due: 20, has_passed_once: true }
   missed = Card { contrast: again, due: 14 }
 
-  var deck = Deck { cards: [passed, missed] }
+  var deck = from_old_save([passed, missed])
+  expect deck.cards == [missed]
   deck.pass(first, 20)
   expect deck.cards.map(card => card.due) == [35] and deck.learned == 0
 
-  deck = Deck { cards: [missed, passed] }
+  deck = from_old_save([missed, passed])
+  expect deck.cards == [passed]
   deck.pass(again, 20)
   expect deck.cards.is_empty() and deck.learned == 1
 }

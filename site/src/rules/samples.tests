@@ -36,4 +36,6 @@ pub fn read_out(puzzle: Puzzle) -> Text {
 }
 
 // All that she can read of a pair, whichever side she missed.
-pub fn both_sides(pair: Contrast) -> List<Text> { [read_out(pair.told), read_out(pair.retold)].sorted() }
+pub fn both_sides(pair: Contrast) -> List<Text> {
+  [read_out(pair.told), read_out(pair.retold)].sorted()
+}
