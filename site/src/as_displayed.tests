@@ -99,7 +99,7 @@ fn play_story(tab: BrowserTab, edit pupil: Pupil, edit book: Markbook) {
     expect opening.size >= so_far.size and opening[..so_far.size] == so_far
     marked = play_gap(tab, edit pupil, edit book, ".notebook")
     if marked == :miss {
-      book.add_miss(Pair {
+      book.add_miss_in_story(Pair {
         sentence,
         told: opening_in(tab, ".told"),
         retold: opening_in(tab, ".retold"),
@@ -143,13 +143,13 @@ test "for two days, the page does just what a reader of the screen would" {
   tab = open_tab("/")
   while not tab.is_visible("Day 3") {
     play_story(tab, edit pupil, edit book)
-    for _ in 0..3 {
-      pair = book.next_due() else break
+    loop {
+      pair = book.bring_back() else break
       play_revisit(tab, edit pupil, edit book, pair)
     }
 
     expect tab.count(css(".revisit")) == 0
-    if book.next_due() is not none {
+    if not book.due().is_empty() {
       has_held_back = true
     } else if not book.waiting.is_empty() {
       has_waited = true

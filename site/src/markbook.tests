@@ -18,6 +18,10 @@ pub data Markbook {
   findings: List<Finding> = [],
   waiting: List<Waiting> = [],
   learned: Int = 0,
+  // In the order that she missed them. Every other waiting pair is older.
+  new_misses: List<Pair> = [],
+  pairs_in_break: Int = 0,
+  has_break_had_older: Bool = false,
 }
 
 pub fn Markbook.add_answer(edit self, choice: Str, mark: Mark) {
@@ -45,6 +49,12 @@ fn Markbook.put_off(edit self, pair: Pair, gaps: Int, passes: Int) {
 
 pub fn Markbook.add_miss(edit self, pair: Pair) { @put_off(pair, 4, 0) }
 
+pub fn Markbook.add_miss_in_story(edit self, pair: Pair) {
+  @add_miss(pair)
+  @new_misses.retain(other => not other.is_same_as(pair))
+  @new_misses.push(pair)
+}
+
 pub fn Markbook.add_pass(edit self, pair: Pair) {
   if @waiting.any(entry => entry.pair.is_same_as(pair) and entry.passes == 0) {
     @put_off(pair, 15, 1)
@@ -54,8 +64,26 @@ pub fn Markbook.add_pass(edit self, pair: Pair) {
   }
 }
 
-// The pair that has been due longest, if any is.
-pub fn Markbook.next_due(self) -> Pair? {
-  first = try @waiting.first()
-  if first.due <= @gaps_answered() { first.pair } else { none }
+// The pairs that are due, from the one that has been due longest.
+pub fn Markbook.due(self) -> List<Pair> {
+  @waiting.filter(entry => entry.due <= @gaps_answered()).map(entry => entry.pair)
+}
+
+// What the break has next. With none, it's over.
+pub fn Markbook.bring_back(edit self) -> Pair? {
+  due = @due()
+  if @new_misses.find_where(pair => due.has(pair)) is some(position) {
+    @pairs_in_break += 1
+    return @new_misses.remove(position)
+  }
+
+  if due.first() is some(pair) and (@pairs_in_break < 3 or not @has_break_had_older) {
+    @pairs_in_break += 1
+    @has_break_had_older = true
+    return pair
+  }
+
+  @pairs_in_break = 0
+  @has_break_had_older = false
+  none
 }

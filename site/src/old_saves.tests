@@ -6,6 +6,7 @@ import ./pupil { open_saved }
 import ./rules/drill { Drill }
 
 const saves = embed "old_saves/"
+const third_revisit: [u8] = embed "old_saves/refused_in_third_revisit.json"
 
 fn each_save() -> Text { saves[each(0..saves.size)].1.utf8_lossy() }
 
@@ -43,4 +44,13 @@ test "the reader accepts the same articles as the page, at every gap that an old
     reading.move_on(reading.puzzle.best_answer())
     expect_reader_agrees(reading.puzzle)
   }
+}
+
+test "an old save's pairs are all older, so a break that has had three of them ends" {
+  var drill = json.decode<Drill>(third_revisit)
+  expect drill.deck.cards.all(card => not card.is_new_miss)
+  drill.go_on(1)
+  drill.choose(drill.puzzle().best_answer())
+  drill.go_on(1)
+  expect drill.revisit is none and drill.deck.next_due(drill.gaps_answered()) is not none
 }

@@ -6,8 +6,14 @@ import ./contrast { Contrast }
 const wait_after_miss = 4
 const wait_after_pass = 15
 
-// A contrast has to be got right on two separate visits in a row.
-pub data Card { contrast: Contrast, due: Int, has_passed_once: Bool = false }
+pub data Card {
+  contrast: Contrast,
+  due: Int,
+  // A contrast has to be got right on two separate visits in a row.
+  has_passed_once: Bool = false,
+  // Whether she has missed it in a story, and not yet missed or passed it in a revisit.
+  is_new_miss: Bool = false,
+}
 
 pub fn Card.is_for(self, contrast: Contrast) -> Bool { @contrast.reads_like(contrast) }
 
@@ -63,9 +69,16 @@ spec fn Deck.apart_from(self, contrast: Contrast) -> [Card] {
 }
 
 // The deck after a miss: the pair has no passes, and is due in 4 gaps.
-pub spec fn Deck.follows_miss(self, before: Deck, contrast: Contrast, now: Int) -> Bool {
+pub spec fn Deck.follows_miss(
+  self,
+  before: Deck,
+  contrast: Contrast,
+  now: Int,
+  is_in_story: Bool,
+) -> Bool {
   @learned == before.learned
-    and @cards == before.apart_from(contrast) + [Card { contrast, due: now + 4 }]
+    and @cards
+      == before.apart_from(contrast) + [Card { contrast, due: now + 4, is_new_miss: is_in_story }]
 }
 
 // The deck after a pass: a first one makes the pair due in 15 gaps, and a second makes it learned.
@@ -81,8 +94,8 @@ pub spec fn Deck.follows_pass(self, before: Deck, contrast: Contrast, now: Int) 
 }
 
 // Adds the contrast, or starts it over if it's here already.
-pub fn Deck.miss(edit self, contrast: Contrast, now: Int) {
-  claim @follows_miss(old self, contrast, now)
+pub fn Deck.miss(edit self, contrast: Contrast, now: Int, is_in_story: Bool = false) {
+  claim @follows_miss(old self, contrast, now, is_in_story)
   claim @holds(contrast)
   claim every card in @cards {
     if card.is_for(contrast) { card.due > now and not card.has_passed_once }
@@ -92,7 +105,7 @@ pub fn Deck.miss(edit self, contrast: Contrast, now: Int) {
   claim @learned == old @learned
 
   @cards.retain(card => not card.is_for(contrast))
-  @cards.push(Card { contrast, due: now + wait_after_miss })
+  @cards.push(Card { contrast, due: now + wait_after_miss, is_new_miss: is_in_story })
 }
 
 pub fn Deck.pass(edit self, contrast: Contrast, now: Int) {
@@ -111,15 +124,22 @@ pub fn Deck.pass(edit self, contrast: Contrast, now: Int) {
   }
 }
 
-// The card that has been due for longest, so that none is put off for ever.
+// A new miss goes first, while she still remembers the explanation. Among new misses, and among
+// older pairs, it's the one that has been due for longest, so that none is put off for ever.
 pub fn Deck.next_due(self, now: Int) -> Card? {
   claim (result is none) == @cards.all(card => card.due > now)
   claim if result is some(found) {
-    @cards.has(found) and @cards.all(card => found.due <= card.due)
+    @cards.has(found) and found.due <= now and every card in @cards {
+      if card.is_new_miss == found.is_new_miss {
+        found.due <= card.due
+      } else {
+        found.is_new_miss or card.due > now
+      }
+    }
   }
 
-  earliest = try @cards.min_by(card => card.due)
-  if earliest.due <= now { earliest } else { none }
+  first = try @cards.min_by(card => (card.due > now, not card.is_new_miss, card.due))
+  if first.due <= now { first } else { none }
 }
 
 // From a miss, one pass is never enough, and two are. A miss between them undoes the first.

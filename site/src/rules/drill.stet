@@ -13,7 +13,8 @@ import ./revisit { Revisit }
 import ./scores { Causes, Scores }
 import ./story { Article }
 
-const max_revisits_between_stories = 3
+// A break may go over this for new misses, and for its first older pair.
+const usual_revisits_between_stories = 3
 
 pub type Drill {
   pub readonly day: Size = 1,
@@ -21,6 +22,8 @@ pub type Drill {
   // While there's a revisit, it's what is on the page, and `reading` is the story that just ended.
   pub readonly revisit: Revisit? = none,
   pub readonly revisits_since_story: Int = 0,
+  // How many of those revisits were of new misses.
+  pub readonly new_misses_since_story: Int = 0,
   pub readonly deck: Deck = Deck(),
   pub readonly phase: Phase = :choosing,
   pub readonly scores: Scores = Scores {},
@@ -168,8 +171,10 @@ pub fn Drill.choose(edit self, choice: Article) {
   // side that wasn't missed.
   claim if old @phase == :choosing {
     match @revisit {
-      none if is_miss => @deck.follows_miss(old @deck, @contrast(), @gaps_answered())
-      some(revisit) if is_miss => @deck.follows_miss(old @deck, revisit.contrast, @gaps_answered())
+      none if is_miss =>
+        @deck.follows_miss(old @deck, @contrast(), @gaps_answered(), is_in_story: true)
+      some(revisit) if is_miss =>
+        @deck.follows_miss(old @deck, revisit.contrast, @gaps_answered(), is_in_story: false)
       some(revisit) if revisit.is_second_half() =>
         @deck.follows_pass(old @deck, revisit.contrast, @gaps_answered())
       else => @deck == old @deck
@@ -193,7 +198,7 @@ pub fn Drill.choose(edit self, choice: Article) {
 
   now = @gaps_answered()
   match @revisit {
-    none => if marked == :miss { @deck.miss(@contrast(), now) }
+    none => if marked == :miss { @deck.miss(@contrast(), now, is_in_story: true) }
     some(revisit) if marked == :miss => @deck.miss(revisit.contrast, now)
     some(revisit) => if revisit.is_second_half() { @deck.pass(revisit.contrast, now) }
   }
@@ -242,6 +247,17 @@ pub fn Drill.go_on(edit self, seed: Int) {
     (@revisit is none) == @deck.cards.all(card => card.due > @gaps_answered())
   }
 
+  // However many are waiting, no story begins while a new miss is due, and new misses never keep
+  // the older pairs out of a break.
+  claim if @reading.place != old @reading.place {
+    every card in @deck.cards {
+      card.due > @gaps_answered()
+        or not card.is_new_miss
+          and old @revisit is not none
+          and old @revisits_since_story > old @new_misses_since_story
+    }
+  }
+
   claim @causes == old @causes
   claim match (old @phase, old @revisit) {
     (:choosing | :questioned(_), _) => true
@@ -251,8 +267,8 @@ pub fn Drill.go_on(edit self, seed: Int) {
       phase: :choosing,
       revisit: Revisit { ..revisit, first_answer: correction(revisit.puzzle(), choice) },
     }
-    (:story_over(_), _) => @follows_break(old self, 0, seed)
-    else => @follows_break(old self, old @revisits_since_story, seed)
+    (:story_over(_), _) => @follows_break(old self, 0, 0, seed)
+    else => @follows_break(old self, old @revisits_since_story, old @new_misses_since_story, seed)
   }
 
   match copy @phase {
@@ -263,6 +279,7 @@ pub fn Drill.go_on(edit self, seed: Int) {
     :marked(choice) => @leave_half(choice, seed)
     :story_over(_) => {
       @revisits_since_story = 0
+      @new_misses_since_story = 0
       @begin_next(seed)
     }
   }
@@ -278,19 +295,32 @@ spec fn Drill.follows_gap(self, before: Drill, choice: Article) -> Bool {
       == was.puzzle.opening + [was.puzzle.gap.filled(correction(was.puzzle, choice))] + next.lines
 }
 
-// After a story or a revisit, the pair that has been due longest comes back from its first side.
-// If none is due, or this break has had three, the next story begins with her focus in it.
-spec fn Drill.follows_break(self, before: Drill, revisits_so_far: Int, seed: Int) -> Bool {
+// After a story or a revisit, the earliest new miss that's due comes back from its first side. Or
+// else the older pair that has been due longest does, if this break has had fewer than three pairs
+// or no older one. Or else the next story begins, with her focus in it.
+spec fn Drill.follows_break(
+  self,
+  before: Drill,
+  pairs_had: Int,
+  new_misses_had: Int,
+  seed: Int,
+) -> Bool {
   due = before.deck.cards.filter(card => card.due <= before.gaps_answered())
+  is_new_miss_due = due.any(card => card.is_new_miss)
+  has_room = pairs_had < 3 or pairs_had - new_misses_had <= 0
   @phase == :choosing and match @revisit {
-    some(revisit) => revisits_so_far < 3
-      and @revisits_since_story == revisits_so_far + 1
+    some(revisit) => (is_new_miss_due or has_room)
+      and @revisits_since_story == pairs_had + 1
+      and @new_misses_since_story == new_misses_had + Int(is_new_miss_due)
       and not revisit.is_second_half()
-      and due.any(
-        card => card.contrast == revisit.contrast and due.all(other => card.due <= other.due)
-      )
+      and due.any(card => {
+        card.contrast == revisit.contrast
+          and card.is_new_miss == is_new_miss_due
+          and due.all(other => other.is_new_miss != is_new_miss_due or card.due <= other.due)
+      })
       and (@reading, @focus, @day) == (before.reading, before.focus, before.day)
-    none => (revisits_so_far >= 3 or due.is_empty())
+    none => not is_new_miss_due
+      and (due.is_empty() or not has_room)
       and @reading == Reading(before.reading.place.next(), @reading.cast, before.focus, seed)
       and @focus == :anything
   }
@@ -317,13 +347,15 @@ fn Drill.leave_half(edit self, choice: Article, seed: Int) {
 }
 
 fn Drill.begin_next(edit self, seed: Int) {
-  claim @follows_break(old self, old @revisits_since_story, seed)
+  claim @follows_break(old self, old @revisits_since_story, old @new_misses_since_story, seed)
 
   @phase = :choosing
-  if @revisits_since_story < max_revisits_between_stories
-      and @deck.next_due(@gaps_answered()) is some(card) {
+  has_had_older = @revisits_since_story > @new_misses_since_story
+  has_room = @revisits_since_story < usual_revisits_between_stories or not has_had_older
+  if @deck.next_due(@gaps_answered()) is some(card) and (card.is_new_miss or has_room) {
     @revisit = Revisit { contrast: card.contrast, starts_retold: seed % 2 == 0 }
     @revisits_since_story += 1
+    if card.is_new_miss { @new_misses_since_story += 1 }
   } else {
     @revisit = none
     @begin_story(seed)
@@ -360,7 +392,10 @@ pub fn a_pass_needs_both_sides(
   drill.reply(reply)
   drill.go_on(seed)
   if verdict(revisit.half(false), first) == :miss {
-    return proof_only(drill.deck.follows_miss(before, pair, now + 1) and drill.is_at_a_beginning())
+    return proof_only(
+      drill.deck.follows_miss(before, pair, now + 1, is_in_story: false)
+        and drill.is_at_a_beginning()
+    )
   }
 
   // She's now on the other side of the same pair, and the deck is as it was.
@@ -375,7 +410,7 @@ pub fn a_pass_needs_both_sides(
   proof_only(
     drill.is_at_a_beginning()
       and if verdict(revisit.half(true), second) == :miss {
-        drill.deck.follows_miss(before, pair, now + 2)
+        drill.deck.follows_miss(before, pair, now + 2, is_in_story: false)
       } else {
         drill.deck.follows_pass(before, pair, now + 2)
       }

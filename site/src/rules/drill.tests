@@ -1,6 +1,7 @@
 import random
-import ./samples { both_sides }
+import ./samples { both_sides, drops }
 import ./scores { Tally }
+import ./words { Noun }
 
 fn answer_rightly(edit drill: Drill) {
   drill.choose(drill.puzzle().best_answer())
@@ -45,17 +46,102 @@ fn miss(edit drill: Drill) {
   drill.go_on(1)
 }
 
-test "no more than three contrasts come between two stories, and the oldest are first" {
-  var drill = Drill(), revisited = List<Text>()
-  while drill.phase is not :story_over(_) { miss(edit drill) }
-  drill.go_on(1)
-  while drill.revisit is not none {
-    revisited.push(drill.puzzle().noun().word)
-    answer_rightly(edit drill)
+// Plays a story, missing the gaps at these positions, and gives their pairs.
+fn play_story(edit drill: Drill, is_missed: fn(Int) -> Bool) -> List<Contrast> {
+  var missed = List<Contrast>()
+  while drill.phase is not :story_over(_) {
+    if is_missed(drill.reading.verdicts.size) {
+      missed.push(drill.contrast())
+      miss(edit drill)
+    } else {
+      answer_rightly(edit drill)
+    }
   }
 
-  expect revisited == ["apple", "apple", "apple", "apple", "money", "money"]
+  missed
+}
+
+// Plays from the end of a story to the start of the next, and gives the pairs that came back.
+fn play_break(edit drill: Drill, passes: Bool = true) -> List<Contrast> {
+  var revisited = List<Contrast>()
+  drill.go_on(1)
+  while drill.revisit is not none {
+    if drill.revisit is some(revisit) and drill.is_at_a_beginning() {
+      revisited.push(revisit.contrast)
+    }
+
+    if passes { answer_rightly(edit drill) } else { miss(edit drill) }
+  }
+
+  revisited
+}
+
+// In the order that they fell due.
+const older = Noun.all[..20].map(noun => contrast(drops([], noun)))
+
+// At the first story, which has eight gaps.
+fn with_older_pairs_due() -> Drill {
+  var drill = Drill()
+  for i, pair in reverse older { drill.deck.miss(pair, i - 100) }
+  drill
+}
+
+test "a new miss opens the break, and the two that have been due longest fill it" {
+  var drill = with_older_pairs_due()
+  missed = play_story(edit drill, gap => gap == 0)
+  expect play_break(edit drill) == [missed[0], older[0], older[1]]
+  expect drill.reading.place == :street and drill.deck.cards.size == 21
+}
+
+test "four new misses come back in the order that she missed them, and then one older pair" {
+  var drill = with_older_pairs_due()
+  missed = play_story(edit drill, gap => gap < 4)
+  expect missed.size == 4 and play_break(edit drill) == missed + [older[0]]
+}
+
+test "a miss in the last gap comes back as soon as it's due, if she passes what comes first" {
+  var drill = with_older_pairs_due()
+  missed = play_story(edit drill, gap => gap == 7)
+  expect play_break(edit drill) == [older[0], older[1], missed[0]]
+}
+
+test "a miss in the last gap opens the break after, if it isn't due by the third older pair" {
+  var drill = with_older_pairs_due()
+  missed = play_story(edit drill, gap => gap == 7)
+  expect play_break(edit drill, passes: false) == older[..3]
+  finish_story(edit drill)
+  expect play_break(edit drill, passes: false) == [missed[0], older[3], older[4]]
+
+  // It has come back, so missing it there leaves it an older pair.
+  finish_story(edit drill)
+  expect play_break(edit drill) == older[5..8]
+}
+
+test "a pair that was waiting already is a new miss when she misses it in a story" {
+  var drill = with_older_pairs_due()
+  drill.deck.miss(drill.contrast().reversed(), -50)
+  missed = play_story(edit drill, gap => gap == 0)
+  expect play_break(edit drill) == [missed[0], older[0], older[1]] and drill.deck.cards.size == 21
+}
+
+test "if she misses a whole story, all of it comes back in order, in the one break" {
+  var drill = Drill()
+  missed = play_story(edit drill, _ => true)
+  expect play_break(edit drill) == missed
   expect drill.reading.place == :street and drill.deck.cards.size == 8
+}
+
+test "however many are waiting, a miss in a story comes back at one of the next two breaks" (
+  seed: Int,
+) {
+  var rng = random.new(seed), drill = with_older_pairs_due(), owed = List<Contrast>()
+  for _ in 0..12 {
+    mistakes = rng.below(256)
+    missed = play_story(edit drill, gap => (mistakes >> gap) % 2 == 1)
+    revisited = play_break(edit drill, passes: rng.chance(0.5))
+    expect owed.all(pair => revisited.has(pair))
+    owed = missed.filter(pair => not revisited.has(pair))
+  }
 }
 
 type Step = choose(Article) | reply(Bool) | go_on(Int)
