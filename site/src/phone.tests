@@ -2,7 +2,7 @@
 import json
 import random
 import test_tabs { BrowserTab, css, open_tab, wait }
-import ./pupil { open_at, play_until }
+import ./pupil { open_at, play_until, story }
 import ./rules/drill { Drill }
 import ./rules/words { Noun, Phrase }
 
@@ -52,6 +52,28 @@ test "the longest words are whole on a small phone, with the gap and its buttons
   expect_whole_words(tab)
   expect_nothing_cut_off(tab)
   expect_gap_in_sight(tab)
+}
+
+fn scroll_down(tab: BrowserTab) {
+  tab.scroll_by(css("html"), 0.0, 2000.0)
+  wait(1s)
+}
+
+test "after she scrolls down to Next, the line that decides the answer is in sight" {
+  tab = open_tab("/")
+  tab.resize(360, 640)
+  tab.click("an")
+  scroll_down(tab)
+  tab.click("Next")
+  wait(1s)
+  expect story(tab) == [
+    "It is morning. Olia is in the kitchen.",
+    "Olia washes an apple.",
+    "Olia puts ? apple in her lunch box.",
+  ]
+  for box in tab.bounding_boxes(css(".notebook li, .tile")) {
+    expect box.y >= 0.0 and box.y + box.height <= 640.0
+  }
 }
 
 // A gap for each phrase that the stories have.
