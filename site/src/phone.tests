@@ -1,6 +1,6 @@
 // What a pupil on a phone can read, and can reach without scrolling. These run in Chromium.
 import json
-import random
+import random { Rng }
 import test_tabs { BrowserTab, css, open_tab, wait }
 import ./pupil { open_at, play_until, story }
 import ./rules/drill { Drill }
@@ -33,6 +33,10 @@ fn expect_gap_in_sight(tab: BrowserTab) {
   for box in tab.bounding_boxes(css("#gap, .word-card, .tile")) {
     expect box.y >= 0.0 and box.y + box.height <= 640.0
   }
+
+  // If any of the page is above the screen, there's no room left below the buttons' shadows.
+  buttons = tab.bounding_box(css(".tiles"))
+  expect tab.bounding_box(css(".masthead")).y >= 0.0 or buttons.y + buttons.height >= 630.0
 }
 
 test "on the first screen, apple and its translation each have one line" {
@@ -54,16 +58,18 @@ test "the longest words are whole on a small phone, with the gap and its buttons
   expect_gap_in_sight(tab)
 }
 
-fn scroll_down(tab: BrowserTab) {
-  tab.scroll_by(css("html"), 0.0, 2000.0)
+fn scroll_down(tab: BrowserTab, pixels: Int) {
+  tab.scroll_by(css("html"), 0.0, F64(pixels))
   wait(1s)
 }
+
+fn scroll_at_random(tab: BrowserTab, edit rng: Rng) { scroll_down(tab, rng.between(-300, 600)) }
 
 test "after she scrolls down to Next, the line that decides the answer is in sight" {
   tab = open_tab("/")
   tab.resize(360, 640)
   tab.click("an")
-  scroll_down(tab)
+  scroll_down(tab, 2000)
   tab.click("Next")
   wait(1s)
   expect story(tab) == [
@@ -108,7 +114,7 @@ test "every word on every card is whole, at any width" {
   }
 }
 
-test "for a day on a small phone, each new gap and its buttons are in sight" {
+test "for a day on a small phone, each new gap and its buttons are in sight, below all that fits" {
   set_time_limit(5m)
   (seed, shows_ukrainian) = each((1, true), (2, false))
   var rng = random.new(seed), second_sides = 0
@@ -120,6 +126,7 @@ test "for a day on a small phone, each new gap and its buttons are in sight" {
     wait(1s)
     expect_gap_in_sight(tab)
     if rng.chance(0.2) {
+      scroll_at_random(tab, edit rng)
       tab.reload()
       wait(1s)
       expect_gap_in_sight(tab)
@@ -129,6 +136,7 @@ test "for a day on a small phone, each new gap and its buttons are in sight" {
     tab.click(["a", "an", "the", "the", "nothing"][rng.below(5)])
     wait(1s)
     if tab.count(css(".reply")) > 0 { tab.click("Yes") }
+    scroll_at_random(tab, edit rng)
     tab.click("Next")
     if tab.count(css(".story-end")) > 0 { tab.click("Go on") }
   }
