@@ -82,6 +82,19 @@ test "after she scrolls down to Next, the line that decides the answer is in sig
   }
 }
 
+test "the second click of a double click on Next doesn't answer the gap that comes under it" {
+  tab = open_tab("/")
+  tab.resize(360, 640)
+  for choice in ["an", "the", "nothing", "the"] {
+    tab.click(choice)
+    wait(1s)
+    tab.double_click("Next")
+    wait(1s)
+  }
+
+  expect tab.texts(css(".skill .figure"))[0] == "4 of 4 right" and tab.is_enabled("the")
+}
+
 // A gap for each phrase that the stories have.
 fn gaps_with_every_phrase() -> List<Drill> {
   var found = Map<Phrase, Drill>(), drill = Drill()

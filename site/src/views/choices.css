@@ -36,7 +36,7 @@
   display: grid;
   grid-template-columns: 1fr 1fr 1fr 1.5fr;
   gap: 0.6rem;
-  scroll-margin: 1rem;
+  scroll-margin: 0.5rem;
 }
 
 .tile {

@@ -12,10 +12,10 @@ import ./skills { Skills }
 import ./story_end { StoryEnd }
 
 pub view Practice() {
-  // On a short screen, a long story would push its gap or the buttons out of sight, and the next
-  // one would begin above the top of the window. The gap comes last, since it matters most.
+  // The clue is above the gap, so this starts from the top, and goes down only as far as it takes
+  // to show the buttons. The gap comes last, since it matters most.
   fn show_gap() {
-    if state.drill.is_at_a_beginning() { Window.scroll_into_view("top") }
+    Window.scroll_into_view("top")
     Window.scroll_into_view("tiles")
     Window.scroll_into_view("gap")
   }
