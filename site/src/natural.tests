@@ -1,4 +1,4 @@
-// Gaps where a teacher has said which articles are natural.
+// Gaps where two articles are natural, in new stories and in old saves.
 import json
 import test_tabs { BrowserTab, css }
 import ./pupil { coach_says, last_lines, open_at, open_saved, play_until, story }

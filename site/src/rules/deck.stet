@@ -18,7 +18,8 @@ pub data Card {
 pub fn Card.is_for(self, contrast: Contrast) -> Bool { @contrast.reads_like(contrast) }
 
 pub type Deck { pub readonly cards: List<Card> = [], pub readonly learned: Int = 0 }
-  // Said of the type itself, this would be tested at each press, by comparing every two cards.
+  // A pair waits only once. This is about the methods, since a plain claim on the type would be
+  // tested whenever a save is read, by comparing every two cards.
   claim every method {
     if has_each_pair_once(old @cards) { has_each_pair_once(@cards) }
   }

@@ -83,6 +83,7 @@ pub Drill is Json {
   }
 }
 
+// This keeps Drill's claim about the phase, apart from the part that the upgrade mends.
 type DrillV1 {
   day: Size = 1,
   reading: Reading,
