@@ -406,8 +406,16 @@ pub fn a_pass_needs_both_sides(
     and next.is_second_half()
     and drill.puzzle() == revisit.half(true)
   drill.choose(second)
+  spec marked_deck = drill.deck
+  prove if verdict(revisit.half(true), second) == :miss {
+    marked_deck.follows_miss(before, pair, now + 2, is_in_story: false)
+  } else {
+    marked_deck.follows_pass(before, pair, now + 2)
+  }
+
   drill.reply(reply)
   drill.go_on(seed)
+  prove drill.deck == marked_deck and drill.is_at_a_beginning()
   proof_only(
     drill.is_at_a_beginning()
       and if verdict(revisit.half(true), second) == :miss {
