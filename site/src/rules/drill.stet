@@ -406,6 +406,8 @@ pub fn a_pass_needs_both_sides(
     and next.is_second_half()
     and drill.puzzle() == revisit.half(true)
   drill.choose(second)
+
+  // Her second answer settles the deck, and the steps after it leave that alone.
   spec marked_deck = drill.deck
   prove if verdict(revisit.half(true), second) == :miss {
     marked_deck.follows_miss(before, pair, now + 2, is_in_story: false)
