@@ -2,16 +2,22 @@
 import json
 import test_tabs { css }
 import ./every_story { expect_reader_agrees }
-import ./pupil { open_saved }
+import ./pupil { coach_says, open_saved }
 import ./rules/drill { Drill }
 
 const saves = embed "old_saves/"
 const third_revisit: [u8] = embed "old_saves/refused_in_third_revisit.json"
+const first_story: [u8] = embed "old_saves/first_story.json"
+
+// In each, she chose nothing for one of three, and has replied to "Can you count".
+const replied_yes: [u8] = embed "old_saves/counted_one_of_three.json"
+const replied_no: [u8] = embed "old_saves/uncounted_one_of_three.json"
 
 fn each_save() -> Text { saves[each(0..saves.size)].1.utf8_lossy() }
 
 fn score_in(saved: json.Node, skill: Str) -> Text {
   tally = saved.at("scores").at(skill)
+  if tally.at("tried").int() == 0 { return "No answers yet" }
   "{tally.at("right").int()} of {tally.at("tried").int()} right"
 }
 
@@ -53,4 +59,16 @@ test "an old save's pairs are all older, so a break that has had three of them e
   drill.choose(drill.puzzle().best_answer())
   drill.go_on(1)
   expect drill.revisit is none and drill.deck.next_due(drill.gaps_answered()) is not none
+}
+
+test "the very first story is as it always was, down to its different openings" {
+  expect Drill() == json.decode<Drill>(first_story)
+}
+
+test "an old save that's explaining a miss still gives the cause that was counted" with test_tabs {
+  (saved, finding) = each(
+    (replied_yes, "You knew that! Only the little word slipped."),
+    (replied_no, "It was the noun."),
+  )
+  expect coach_says(open_saved(saved.utf8_lossy()))[0] == finding
 }
