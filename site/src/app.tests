@@ -88,8 +88,10 @@ test "after the question, the same sentence is shown with an opening that change
     "Dad gives Olia an apple.",
     "Olia washes the apple.",
   ]
-  expect tab.texts(css(".because .english"))
-    == ["It’s new, and we can count it: “a” or “an”.", "We already know this apple: “the”."]
+  expect tab.texts(css(".because .english")) == [
+    "It’s new, we can count it, and it isn’t plural: “a” or “an”.",
+    "We already know this apple: “the”.",
+  ]
 }
 
 test "a unique thing is rewritten as one of three" {
@@ -148,4 +150,15 @@ test "the word list gives each word's kind and listed sound" {
   wait(1s)
   expect tab.texts(css("tbody td"))
     == ["useful", "корисний", "adjective", "/j/ consonant", "a useful …"]
+}
+
+test "the reminder keeps a and an from plurals, in both languages" {
+  tab = open_tab("/")
+  expect tab.texts(css(".reminder .english")) == [
+    "We know which: it or they came before, or there’s only one.",
+    "It’s new, we can count it, and it isn’t plural.",
+    "It’s new, and it’s plural or we can’t count it.",
+  ]
+  ukrainian = tab.texts(css(".reminder .ukrainian"))
+  expect ukrainian[1].contains("в однині") and ukrainian[2].contains("у множині")
 }

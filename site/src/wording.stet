@@ -10,11 +10,11 @@ pub data Wording { english: Text, ukrainian: Text }
 pub fn both(english: Str, ukrainian: Str) -> Wording { Wording { english, ukrainian } }
 
 pub fn why(puzzle: Puzzle) -> Wording {
-  word = puzzle.noun().word
+  word = puzzle.gap.phrase.word()
   match puzzle.reason() {
     :new_thing => both(
-      "It’s new, and we can count it: “a” or “an”.",
-      "Це щось нове, і його можна порахувати: a або an.",
+      "It’s new, we can count it, and it isn’t plural: “a” or “an”.",
+      "Це щось нове, його можна порахувати, і це однина: a або an.",
     )
     :new_stuff => both(
       "It’s new, and we can’t count it: nothing.",
@@ -30,9 +30,13 @@ pub fn why(puzzle: Puzzle) -> Wording {
       "All of this {word}: “the”. Just some of it: nothing.",
       "Усе, про що вже йшлося: the. Лише трохи: без артикля.",
     )
-    :one_of_three => both(
+    :one_of_several if puzzle.follows_three() => both(
       "It’s one of three, and we don’t know which: “a” or “an”.",
       "Це одне з трьох, і ми не знаємо, яке саме: a або an.",
+    )
+    :one_of_several => both(
+      "It’s one of several, and we don’t know which: “a” or “an”.",
+      "Це одне з кількох, і ми не знаємо, яке саме: a або an.",
     )
     :only_one => both("There is only one {word} here: “the”.", "Інших таких тут немає: the.")
     :usual_thing => both(
@@ -42,6 +46,18 @@ pub fn why(puzzle: Puzzle) -> Wording {
     :usual_stuff => both(
       "Just some {word}: nothing. The {word} that we expect here: “the”.",
       "Просто трохи: без артикля. Те, що зазвичай тут є: the.",
+    )
+    :new_plural =>
+      both("They’re new, and the word is plural: nothing.", "Це щось нове у множині: без артикля.")
+    :known_plural =>
+      both("We already know these {word}: “the”.", "Ми вже знаємо, про які саме мова: the.")
+    :some_of_them => both(
+      "All of these {word}: “the”. Just some of them: nothing.",
+      "Усі, про які вже йшлося: the. Лише деякі: без артикля.",
+    )
+    :usual_plural => both(
+      "Just some {word}: nothing. The {word} that we expect here: “the”.",
+      "Просто якісь: без артикля. Ті, що зазвичай тут є: the.",
     )
   }
 }

@@ -1,5 +1,5 @@
 import ./rules/marking { question }
-import ./rules/samples { drops, has_one, has_three, in_the, spills }
+import ./rules/samples { drops, has_one, has_some, has_three, in_plural, in_the, spills }
 
 fn told(puzzle: Puzzle, choice: Article) -> Text { fact(question(puzzle, choice), puzzle).english }
 
@@ -23,6 +23,11 @@ test "each explanation names just the articles that its gap accepts" {
     drops([has_three(:key)], :key),
     drops([in_the(:street)], :bus),
     drops([in_the(:canteen)], :salt),
+    drops([has_some(:key)], :key),
+    in_plural(drops([], :key)),
+    in_plural(drops([has_some(:key)], :key)),
+    in_plural(spills([has_some(:key)], :key)),
+    in_plural(drops([in_the(:street)], :bus)),
   )
   for article in [Article.a, Article.the, Article.nothing] {
     expect why(puzzle).english.contains(quoted(article)) == puzzle.accepts(article)
@@ -30,4 +35,11 @@ test "each explanation names just the articles that its gap accepts" {
 
   expect why(puzzle).ukrainian.contains("the") == puzzle.accepts(:the)
   expect why(puzzle).ukrainian.contains("без артикля") == puzzle.accepts(:nothing)
+}
+
+test "the coach says three only if the story did" {
+  (mention, english, ukrainian) =
+    each((has_three(:key), "three", "трьох"), (has_some(:key), "several", "кількох"))
+  said = why(drops([has_three(:egg), mention], :key))
+  expect said.english.starts_with("It’s one of {english},") and said.ukrainian.contains(ukrainian)
 }

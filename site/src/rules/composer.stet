@@ -82,7 +82,7 @@ fn tell(cast: Cast, plot: Plot, thing: Phrase, stand_in: Phrase?, telling: Telli
   claim introduces_its_stuff([], result)
 
   // Once a thing is in the story, it needs no adjective.
-  short = Phrase { noun: thing.noun }
+  short = Phrase { ..thing, adjective: none }
   lead_in = cast.frame(plot.lead_in)
   first = Gap { frame: cast.frame(plot.first), phrase: thing, lead_in, stand_in }
   second = Gap {

@@ -3,7 +3,7 @@ import json { Json }
 import ./grammar { Puzzle, standing }
 import ./marking { correction, verdict }
 import ./story { Article, Gap, Line, a_or_an }
-import ./words { Phrase }
+import ./words { Kind, Phrase }
 
 fn answers_differ(first: Puzzle, second: Puzzle) -> Bool {
   first.accepts(:the) != second.accepts(:the)
@@ -58,7 +58,7 @@ fn with_thing_known(setting: [Line], gap: Gap) -> Puzzle {
 // Something else is brought in instead, to show that being the second sentence isn't what matters.
 fn with_thing_unknown(setting: [Line], gap: Gap) -> Puzzle {
   noun = gap.phrase.noun
-  from_setting = standing(setting, noun)
+  from_setting = standing(setting, gap.phrase)
   if from_setting == :only_one {
     return Puzzle { opening: [Line { frame: gap.lead_in, topic: :three(noun) }], gap }
   }
@@ -76,7 +76,7 @@ pub fn contrast(puzzle: Puzzle) -> Contrast {
 
   // A wrong choice becomes the right one, unless no story could make it fit the noun.
   claim every choice: Article {
-    if verdict(puzzle, choice) == :miss and could_ever_fit(puzzle.gap.phrase, choice) {
+    if verdict(puzzle, choice) == :miss and could_ever_fit(puzzle.kind(), choice) {
       result.retold.reason().allows(choice)
     }
   }
@@ -99,14 +99,14 @@ pub fn contrast(puzzle: Puzzle) -> Contrast {
 
 spec fn spills_unmentioned_stuff(puzzle: Puzzle) -> Bool {
   puzzle.gap.takes_part
-    and puzzle.gap.phrase.noun.kind is :uncountable | :either
+    and puzzle.kind() is :uncountable | :either | :plural
     and puzzle.standing() != :mentioned
 }
 
-spec fn could_ever_fit(phrase: Phrase, choice: Article) -> Bool {
+spec fn could_ever_fit(kind: Kind, choice: Article) -> Bool {
   match choice {
-    :a | :an => phrase.noun.kind != :uncountable
-    :nothing => phrase.noun.kind is :uncountable | :either
+    :a | :an => kind is not :uncountable | :plural
+    :nothing => kind is :uncountable | :either | :plural
     :the => true
   }
 }

@@ -1,4 +1,4 @@
-import ./samples { drops, has_one, has_three, in_the, read_out, spills }
+import ./samples { drops, has_one, has_some, has_three, in_plural, in_the, read_out, spills }
 
 fn retold(puzzle: Puzzle) -> Text { read_out(contrast(puzzle).retold) }
 
@@ -35,4 +35,19 @@ test "a sound's twin drops an adjective if that's enough, and otherwise gets one
   expect sound_twin(Phrase { noun: :key, adjective: :old }).text() == "key"
   expect sound_twin(Phrase { noun: :uniform }).text() == "amazing uniform"
   expect sound_twin(Phrase { noun: :egg, adjective: :enormous }).text() == "nice egg"
+}
+
+test "a plural stays a plural, whether it's brought in earlier or gives way to another" {
+  expect retold(in_plural(drops([in_the(:street), has_one(:egg)], :egg)))
+    == "Olia is in the street. Olia finds some eggs. Olia drops the eggs."
+  expect retold(in_plural(spills([in_the(:street), has_three(:egg)], :egg)))
+    == "Olia is in the street. Olia finds some hats. Olia spills eggs."
+  expect retold(in_plural(drops([in_the(:playground), has_some(:ball)], :ball)))
+    == "Olia finds some hats. Olia drops balls."
+  expect retold(drops([has_some(:egg)], :egg)) == "Olia finds an egg. Olia drops the egg."
+}
+
+test "a missed plural that's usual in the place has no article, and has the once it's mentioned" {
+  puzzle = in_plural(drops([in_the(:playground)], :ball))
+  expect correction(puzzle, :a) == :nothing and contrast(puzzle).retold.answers() == [:the]
 }

@@ -1,4 +1,4 @@
-import ./samples { drops, has_one, has_three, in_the, spills }
+import ./samples { drops, has_one, has_some, has_three, in_plural, in_the, spills }
 
 test "a new thing takes a or an, and new stuff takes nothing" {
   expect drops([], :key).answers() == [:a]
@@ -52,6 +52,35 @@ test "a or an follows the sound of the next word, and not its spelling or the no
 test "a line that brings a thing in reads as English" {
   expect has_one(:x_ray).text() == "Olia has an X-ray."
   expect has_one(:rice).text() == "Olia has some rice."
+  expect has_some(:apple).text() == "Olia has some apples."
   expect has_three(:bus).text() == "Olia has three buses."
   expect in_the(:canteen).text() == "Olia is in the canteen."
+}
+
+test "a plural takes nothing until a line has it in the plural, and then the" {
+  expect in_plural(drops([], :apple)).answers() == [:nothing]
+  expect in_plural(drops([has_one(:apple), has_some(:pear)], :apple)).answers() == [:nothing]
+
+  mention =
+    each(has_some(:apple), has_three(:apple), in_plural(drops([], :apple)).gap.filled(:nothing))
+  expect in_plural(drops([mention], :apple)).answers() == [:the]
+  expect in_plural(spills([mention], :apple)).answers() == [:the, :nothing]
+  expect drops([mention], :apple).answers() == [:an]
+}
+
+test "a plural that's usual in the place takes the too, even after one has been mentioned" {
+  expect in_plural(drops([in_the(:street)], :window)).answers() == [:nothing]
+  expect in_plural(drops([in_the(:kitchen)], :window)).answers() == [:the, :nothing]
+  expect in_plural(drops([in_the(:kitchen), has_one(:window)], :window)).answers()
+    == [:the, :nothing]
+  expect in_plural(drops([in_the(:kitchen), has_some(:window)], :window)).answers() == [:the]
+}
+
+test "the latest mention decides a singular, and any plural one decides a plural" {
+  picked = [has_three(:apple), drops([], :apple).gap.filled(:an)].list()
+  expect drops(picked, :apple).answers() == [:the]
+  apples = in_plural(drops(picked, :apple))
+  expect apples.answers() == [:the]
+  expect picked.map(line => apples.is_clue(line)) == [true, false]
+  expect drops(picked + [apples.gap.filled(:the)], :apple).answers() == [:an]
 }

@@ -34,7 +34,7 @@ fn answer_after_miss(puzzle: Puzzle) -> Article {
   match puzzle.reason() {
     :usual_thing => a_or_an(puzzle.gap.phrase)
     // "Spills salt" is right after a mention too, so there the opening drops the place instead.
-    :usual_stuff if not puzzle.gap.takes_part => :nothing
+    :usual_stuff | :usual_plural if not puzzle.gap.takes_part => :nothing
     else => puzzle.best_answer()
   }
 }
@@ -56,7 +56,7 @@ fn mistakes_the_situation(puzzle: Puzzle, choice: Article) -> Bool {
     // "Spills rice" may treat it as new, so all that's wrong with "a rice" is the counting.
     :mentioned if puzzle.gap.takes_part and puzzle.noun().kind == :uncountable => false
     :mentioned | :only_one => choice != :the
-    :new | :one_of_three => choice == :the
+    :new | :one_of_several => choice == :the
     :usual => false
   }
 }
@@ -66,7 +66,7 @@ pub type Question = can_you_count_it | was_it_mentioned | is_there_only_one
 
 pub fn question(puzzle: Puzzle, choice: Article) -> Question {
   if mistakes_the_noun(puzzle, choice) { return :can_you_count_it }
-  if puzzle.standing() is :only_one | :one_of_three {
+  if puzzle.standing() is :only_one | :one_of_several {
     :is_there_only_one
   } else {
     :was_it_mentioned
@@ -145,7 +145,7 @@ pub proof fn the_question_finds_the_cause(puzzle: Puzzle, choice: Article, reply
   claim asked
     == if counts_stuff or bares_a_thing {
       Question.can_you_count_it
-    } else if found is :only_one | :one_of_three {
+    } else if found is :only_one | :one_of_several {
       Question.is_there_only_one
     } else {
       Question.was_it_mentioned

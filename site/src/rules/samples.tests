@@ -17,6 +17,10 @@ pub fn has_one(noun: Noun) -> Line {
 
 pub fn has_three(noun: Noun) -> Line { Line { frame: frame("Olia has"), topic: :three(noun) } }
 
+pub fn has_some(noun: Noun) -> Line {
+  Line { frame: frame("Olia has"), topic: :one(Phrase { noun, in_plural: true }) }
+}
+
 fn gap(words: Str, phrase: Phrase, takes_part: Bool) -> Gap {
   stand_in = Phrase { noun: :hat }
   Gap { frame: frame(words), phrase, takes_part, lead_in: frame("Olia finds"), stand_in }
@@ -28,6 +32,12 @@ pub fn drops(take opening: List<Line>, noun: Noun, adjective: Adjective? = none)
 
 pub fn spills(take opening: List<Line>, noun: Noun) -> Puzzle {
   Puzzle { opening, gap: gap("Olia spills", Phrase { noun }, true) }
+}
+
+pub fn in_plural(take puzzle: Puzzle) -> Puzzle {
+  puzzle.gap.phrase.in_plural = true
+  puzzle.gap.stand_in = Phrase { noun: :hat, in_plural: true }
+  puzzle
 }
 
 // The puzzle as running text, with its gap filled in.

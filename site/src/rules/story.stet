@@ -21,8 +21,8 @@ pub fn a_or_an(phrase: Phrase) -> Article {
 // A sentence with room for one noun phrase.
 pub data Frame { before: Text, after: Text }
 
-// What a line is about. `one` brings a thing into the story, as "a key" or "some rice", and
-// `filled` is a gap that has its article.
+// What a line is about. `one` brings something into the story, as "a key", "some rice" or "some
+// keys", and `filled` is a gap that has its article.
 pub type Topic = place(Place) | one(Phrase) | three(Noun) | filled(Article, Phrase)
 
 pub fn Topic.noun(self) -> Noun? {
@@ -33,11 +33,22 @@ pub fn Topic.noun(self) -> Noun? {
   }
 }
 
+pub fn Topic.is_plural(self) -> Bool {
+  match self {
+    :place(_) => false
+    :one(phrase) | :filled(_, phrase) => phrase.is_plural()
+    :three(_) => true
+  }
+}
+
 // The word before the noun phrase, which is empty if there's none.
 pub fn Topic.determiner(self) -> Str {
+  claim if @is_plural() and self is not :filled(_, _) { result == "some" or result == "three" }
+
   match self {
     :place(_) => ""
-    :one(phrase) => if phrase.noun.kind.can_be_stuff() { "some" } else { a_or_an(phrase).word }
+    :one(phrase) if phrase.kind() is :countable | :unique => a_or_an(phrase).word
+    :one(_) => "some"
     :three(_) => "three"
     :filled(article, _) => article.word
   }
@@ -61,13 +72,18 @@ pub fn Line.text(self) -> Text { "{@frame.before}{@topic.text()}{@frame.after}" 
 
 pub fn Line.mentions(self, noun: Noun) -> Bool { @topic.noun() == some(noun) }
 
+// "Some apples" tells us about an apple, but "an apple" doesn't tell us about apples.
+pub fn Line.tells_about(self, phrase: Phrase) -> Bool {
+  @mentions(phrase.noun) and (@topic.is_plural() or not phrase.is_plural())
+}
+
 pub fn Line.is_setting(self) -> Bool { @topic is :place(_) }
 
 // A sentence that lacks its article. It holds no answer, since that depends on what comes before.
 pub data Gap {
   frame: Frame,
   phrase: Phrase,
-  // Whether the verb can apply to just some of the stuff, as "spill" can.
+  // Whether the verb can apply to just some of the stuff or the things, as "spill" can.
   takes_part: Bool = false,
   // To rewrite the story: a sentence that can come before this one and bring a thing in, and
   // something else that would make sense there.

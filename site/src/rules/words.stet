@@ -2,10 +2,11 @@
 import json { Json }
 import ./sounds { Sound }
 
-pub type Kind = countable | uncountable | either | unique
+// A noun that's listed as `plural` has no singular.
+pub type Kind = countable | uncountable | either | unique | plural
 
 // Whether "one …" makes sense. It does for the sun, since a story can have three.
-pub fn Kind.can_be_counted(self) -> Bool { self != :uncountable }
+pub fn Kind.can_be_counted(self) -> Bool { self is not :uncountable | :plural }
 
 // Whether "some …" makes sense, with no plural.
 pub fn Kind.can_be_stuff(self) -> Bool { self is :uncountable | :either }
@@ -140,6 +141,7 @@ pub Adjective is Json
 
 pub fn Noun.plural(self) -> Text {
   word = @word
+  if @kind == :plural { return word }
   if self == :scarf { return "scarves" }
   if self is :dictionary | :teddy { return "{word[..word.size - 1]}ies" }
   if word.ends_with("s") or word.ends_with("ch") { "{word}es" } else { "{word}s" }
@@ -162,17 +164,28 @@ pub fn Noun.could_be(self, other: Noun) -> Bool {
   self == other or can_be_called(self, other) or can_be_called(other, self)
 }
 
-// The words that follow an article, such as "old key".
-pub data Phrase { noun: Noun, adjective: Adjective? = none }
-pub Phrase is Json
+// The words that follow an article, such as "old key". `in_plural` makes that "old keys".
+pub data Phrase { noun: Noun, adjective: Adjective? = none, in_plural: Bool = false }
+pub Phrase is Json { omits_defaults = true }
+
+pub fn Phrase.kind(self) -> Kind {
+  if @in_plural { :plural } else { @noun.kind }
+}
+
+pub fn Phrase.is_plural(self) -> Bool { @kind() == :plural }
+
+// The noun as it's written here.
+pub fn Phrase.word(self) -> Text {
+  if @in_plural { @noun.plural() } else { "{@noun.word}" }
+}
 
 pub fn Phrase.text(self) -> Text {
-  if @adjective is some(adjective) { "{adjective.word} {@noun.word}" } else { "{@noun.word}" }
+  if @adjective is some(adjective) { "{adjective.word} {@word()}" } else { @word() }
 }
 
 // The word that comes straight after the article.
-pub fn Phrase.first_word(self) -> Str {
-  if @adjective is some(adjective) { adjective.word } else { @noun.word }
+pub fn Phrase.first_word(self) -> Text {
+  if @adjective is some(adjective) { "{adjective.word}" } else { @word() }
 }
 
 pub fn Phrase.first_sound(self) -> Sound {

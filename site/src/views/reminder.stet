@@ -10,21 +10,26 @@ pub view Reminder() {
       <dd>
         <Say
           wording={both(
-            "We know which: it came before, or there’s only one.",
-            "Знаємо, яке саме: про це вже йшлося або воно єдине.",
+            "We know which: it or they came before, or there’s only one.",
+            "Знаємо, яке чи які саме: про це вже йшлося або воно єдине.",
           )}
         />
       </dd>
       <dt><Written article={:a}/> <Written article={:an}/></dt>
       <dd>
-        <Say wording={both("It’s new, and we can count it.", "Щось нове, що можна порахувати.")}/>
+        <Say
+          wording={both(
+            "It’s new, we can count it, and it isn’t plural.",
+            "Щось нове в однині, що можна порахувати.",
+          )}
+        />
       </dd>
       <dt><Written article={:nothing}/></dt>
       <dd>
         <Say
           wording={both(
-            "It’s new, and we can’t count it.",
-            "Щось нове, чого не рахують: без артикля.",
+            "It’s new, and it’s plural or we can’t count it.",
+            "Щось нове у множині або те, чого не рахують: без артикля.",
           )}
         />
       </dd>

@@ -14,6 +14,7 @@ table describe(kind: Kind) -> Str {
   :uncountable => "uncountable"
   :either      => "either way"
   :unique      => "only one"
+  :plural      => "always plural"
 }
 
 fn entry(phrase: Phrase, ukrainian: Str, kind: Str, example: Str) -> Entry {
@@ -32,7 +33,7 @@ fn noun_entry(noun: Noun) -> Entry {
   one = "{a_or_an(phrase).word} {noun.word}"
   example = match noun.kind {
     :countable => one
-    :uncountable => "{noun.word}"
+    :uncountable | :plural => "{noun.word}"
     :either => "{one}, {noun.word}"
     :unique => "the {noun.word}"
   }
