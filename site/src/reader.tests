@@ -6,7 +6,14 @@ const uncountable = "bread broccoli cardboard glitter homework honey jewellery m
 
 const portions = "borshch cake chocolate ice_cream juice pizza tea"
 
-// These may take only some of the stuff.
+// Each singular with its plural, where that isn't made by adding -s.
+const odd_plurals: List<(Text, Text)> = [
+  ("atlas", "atlases"), ("bus", "buses"), ("dictionary", "dictionaries"), ("goose", "geese"),
+  ("hourglass", "hourglasses"), ("mouse", "mice"), ("octopus", "octopuses"), ("scarf", "scarves"),
+  ("strawberry", "strawberries"), ("teddy", "teddies"), ("tomato", "tomatoes"),
+]
+
+// These may take only some of the stuff, or of the things.
 const verbs_like_spill = "eats shares spills sticks wipes"
 
 const unlike_their_letter =
@@ -40,6 +47,24 @@ pub fn a_or_an(phrase: Str) -> Str {
   if "aeiouAEIOU".has(word[0]) != is_among(word, unlike_their_letter) { "an" } else { "a" }
 }
 
+fn singular_of(word: Str) -> Text {
+  if odd_plurals.first_where(pair => pair.0 == word or pair.1 == word) is some(pair) {
+    return pair.0
+  }
+
+  "{word.strip_suffix("s") else word}"
+}
+
+fn plural_of(singular: Str) -> Text {
+  if odd_plurals.first_where(pair => pair.0 == singular) is some(pair) {
+    pair.1
+  } else {
+    "{singular}s"
+  }
+}
+
+pub fn is_plural(word: Str) -> Bool { singular_of(word) != word }
+
 // In these, "orange" is a colour and not a fruit.
 fn without_colours(text: Str) -> Text {
   text
@@ -48,29 +73,39 @@ fn without_colours(text: Str) -> Text {
     .replace("orange frisbee", "frisbee")
 }
 
-pub type Situation = new | mentioned | among_three | only_one | usual
+pub type Situation = new | mentioned | among_three | among_several | only_one | usual
 
 fn has_word(opening: Str, noun: Str) -> Bool {
   opening.contains(" {noun} ") or opening.contains(" {noun}.")
 }
 
+fn has_either_number(opening: Str, singular: Str) -> Bool {
+  has_word(opening, singular) or has_word(opening, plural_of(singular))
+}
+
 fn has_it_by_another_name(opening: Str, noun: Str) -> Bool {
   other_names.any(((name, things)) => {
-    is_among(noun, things) and has_word(opening, name)
-      or noun == name and things.words().list().any(thing => has_word(opening, thing))
+    is_among(noun, things) and has_either_number(opening, name)
+      or noun == name and things.words().list().any(thing => has_either_number(opening, thing))
   })
 }
 
 fn situation_after(opening: Str, noun: Str) -> Situation {
-  if has_word(opening, noun) { return :mentioned }
+  if is_plural(noun) {
+    if has_word(opening, noun) { return :mentioned }
+  } else {
+    for sentence in opening.split('.').list().reversed().map(words => "{words}.") {
+      if has_word(sentence, noun) { return :mentioned }
+      if has_word(sentence, "three {plural_of(noun)}") { return :among_three }
+      if has_word(sentence, plural_of(noun)) { return :among_several }
+    }
+  }
 
-  // The last letter may change in the plural.
-  if opening.contains("three {noun[..noun.size - 1]}") { return :among_three }
   if noun == "sun" or noun == "moon" { return :only_one }
   for (place, only_one, usual) in places {
     if not opening.contains("the {place}.") { continue }
     if is_among(noun, only_one) { return :only_one }
-    if is_among(noun, usual) { return :usual }
+    if is_among(singular_of(noun), usual) { return :usual }
   }
 
   :new
@@ -84,16 +119,21 @@ pub fn opinion_of(lines: [Text], phrase: Str, noun: Str) -> Opinion {
   (opening, sentence) = (without_colours(lines[..lines.size - 1].join(" ")), lines[lines.size - 1])
   is_stuff = is_among(noun, uncountable) or is_among(noun, portions)
   is_partial = sentence.words().list().any(word => is_among(word, verbs_like_spill))
-  a: List<Text> = if is_among(noun, uncountable) { [] } else { [a_or_an(phrase)] }
-  nothing: List<Text> = if is_stuff { ["nothing"] } else { [] }
+  a: List<Text> = if is_among(noun, uncountable) or is_plural(noun) {
+    []
+  } else {
+    [a_or_an(phrase)]
+  }
+
+  nothing: List<Text> = if is_stuff or is_plural(noun) { ["nothing"] } else { [] }
 
   situation = situation_after(opening, noun)
   answers: List<Text> = match situation {
     :mentioned if is_partial => ["the"] + nothing
     :mentioned | :only_one => ["the"]
     :usual => a + ["the"] + nothing
-    :new if has_it_by_another_name(opening, noun) => a + ["the"] + nothing
-    :new | :among_three => a + nothing
+    :new if has_it_by_another_name(opening, singular_of(noun)) => a + ["the"] + nothing
+    :new | :among_three | :among_several => a + nothing
   }
 
   Opinion { noun, situation, answers }
@@ -113,15 +153,24 @@ pub fn Opinion.mark(self, choice: Str) -> Mark {
 }
 
 fn Opinion.is_at_odds_with_noun(self, choice: Str) -> Bool {
-  if is_among(@noun, uncountable) { return is_a_or_an(choice) }
+  if is_among(@noun, uncountable) or is_plural(@noun) { return is_a_or_an(choice) }
   choice == "nothing" and not is_among(@noun, portions) and @situation != :only_one
+}
+
+fn Opinion.is_at_odds_with_number(self, choice: Str) -> Bool {
+  if is_plural(@noun) { return is_a_or_an(choice) }
+  choice == "nothing" and @situation is :among_three | :among_several
 }
 
 // The question that this miss should bring, and its true reply.
 pub fn Opinion.question(self, choice: Str) -> (Text, Bool) {
-  if @is_at_odds_with_noun(choice) {
+  if @is_at_odds_with_number(choice) {
+    ("Is “{@noun}” a plural word?", is_plural(@noun))
+  } else if is_plural(@noun) {
+    ("Has the story told us about these {@noun} before?", @situation == :mentioned)
+  } else if @is_at_odds_with_noun(choice) {
     ("Can you count “{@noun}” in English: one, two, three?", not is_among(@noun, uncountable))
-  } else if @situation is :only_one | :among_three {
+  } else if @situation is :only_one | :among_three | :among_several {
     ("Is there only one {@noun} here?", @situation == :only_one)
   } else {
     ("Has the story told us about this {@noun} before?", @situation == :mentioned)
@@ -129,7 +178,12 @@ pub fn Opinion.question(self, choice: Str) -> (Text, Bool) {
 }
 
 // How the sentence that gives the true reply should begin.
-pub fn Opinion.fact(self, choice: Str) -> Str {
+pub fn Opinion.fact(self, choice: Str) -> Text {
+  if @is_at_odds_with_number(choice) {
+    if is_among(@noun, "scissors trousers") { return "“{@noun}” is always plural" }
+    return if is_plural(@noun) { "“{@noun}” is plural" } else { "“{@noun}” isn’t plural" }
+  }
+
   if @is_at_odds_with_noun(choice) {
     return if is_among(@noun, uncountable) { "We can’t count it" } else { "We can count it" }
   }
@@ -137,6 +191,9 @@ pub fn Opinion.fact(self, choice: Str) -> Str {
   match @situation {
     :only_one => "There is only one."
     :among_three => "There are three."
+    :among_several => "There are several."
+    :mentioned if is_plural(@noun) => "They were in the story before."
+    :new | :usual if is_plural(@noun) => "They weren’t in the story before."
     :mentioned => "It was in the story before."
     :new | :usual => "It wasn’t in the story before."
   }

@@ -63,33 +63,49 @@ pub fn why(puzzle: Puzzle) -> Wording {
 }
 
 pub fn ask(question: Question, puzzle: Puzzle) -> Wording {
-  noun = puzzle.noun()
+  word = puzzle.gap.phrase.word()
+  this = if puzzle.gap.phrase.is_plural() { "these" } else { "this" }
   match question {
     :can_you_count_it => both(
-      "Can you count “{noun.word}” in English: one, two, three?",
-      "Чи можна англійською порахувати «{noun.word}»: один, два, три?",
+      "Can you count “{word}” in English: one, two, three?",
+      "Чи можна англійською порахувати «{word}»: один, два, три?",
     )
+    :is_it_plural => both("Is “{word}” a plural word?", "Чи слово «{word}» — у множині?")
     :was_it_mentioned => both(
-      "Has the story told us about this {noun.word} before?",
-      "Чи в історії вже йшлося про «{noun.word}»?",
+      "Has the story told us about {this} {word} before?",
+      "Чи в історії вже йшлося про «{word}»?",
     )
-    :is_there_only_one =>
-      both("Is there only one {noun.word} here?", "Чи «{noun.word}» тут лише одне?")
+    :is_there_only_one => both("Is there only one {word} here?", "Чи «{word}» тут лише одне?")
   }
 }
 
 // The true reply to the question, as a whole sentence.
 pub fn fact(question: Question, puzzle: Puzzle) -> Wording {
-  noun = puzzle.noun()
+  (noun, is_plural) = (puzzle.noun(), puzzle.gap.phrase.is_plural())
   match (question, question.true_reply(puzzle)) {
     (:can_you_count_it, true) =>
       both("We can count it: one {noun.word}, two {noun.plural()}.", "Це можна порахувати.")
     (:can_you_count_it, false) =>
       both("We can’t count it: some {noun.word}, more {noun.word}.", "Англійською це не рахують.")
+    (:is_it_plural, true) if noun.kind == :plural =>
+      both("“{noun.word}” is always plural.", "Це слово завжди у множині.")
+    (:is_it_plural, true) => both(
+      "“{noun.plural()}” is plural: one {noun.word}, two {noun.plural()}.",
+      "Це слово у множині.",
+    )
+    (:is_it_plural, false) => both(
+      "“{noun.word}” isn’t plural: one {noun.word}, two {noun.plural()}.",
+      "Це слово в однині.",
+    )
+    (:was_it_mentioned, true) if is_plural =>
+      both("They were in the story before.", "Про них уже йшлося.")
+    (:was_it_mentioned, false) if is_plural =>
+      both("They weren’t in the story before.", "Про них ще не йшлося.")
     (:was_it_mentioned, true) => both("It was in the story before.", "Про це вже йшлося.")
     (:was_it_mentioned, false) => both("It wasn’t in the story before.", "Про це ще не йшлося.")
     (:is_there_only_one, true) => both("There is only one.", "Інших таких тут немає.")
-    (:is_there_only_one, false) => both("There are three.", "Їх тут три.")
+    (:is_there_only_one, false) if puzzle.follows_three() => both("There are three.", "Їх тут три.")
+    (:is_there_only_one, false) => both("There are several.", "Їх тут кілька.")
   }
 }
 

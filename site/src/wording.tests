@@ -10,6 +10,12 @@ test "the fact that she's told after her reply is true of the story" {
   expect told(drops([has_one(:key)], :key), :a) == "It was in the story before."
   expect told(drops([], :sun), :a) == "There is only one."
   expect told(drops([has_three(:sun)], :sun), :the) == "There are three."
+  expect told(drops([has_some(:key)], :key), :the) == "There are several."
+  expect told(drops([has_some(:key)], :key), :nothing) == "“key” isn’t plural: one key, two keys."
+  expect told(in_plural(drops([], :bus)), :a) == "“buses” is plural: one bus, two buses."
+  expect told(in_plural(drops([has_one(:key)], :key)), :the) == "They weren’t in the story before."
+  expect told(in_plural(drops([has_some(:key)], :key)), :nothing)
+    == "They were in the story before."
 }
 
 test "each explanation names just the articles that its gap accepts" {

@@ -6,7 +6,7 @@ import ./composer { Focus }
 import ./contrast { Contrast, contrast }
 import ./deck { Deck }
 import ./grammar { Puzzle }
-import ./marking { Cause, correction, diagnose, verdict }
+import ./marking { Cause, correction, diagnose, question, verdict }
 import ./phase { Phase }
 import ./reading { Reading }
 import ./revisit { Revisit }
@@ -57,11 +57,55 @@ pub spec fn Drill.keeps_progress_of(self, before: Drill) -> Bool {
 
 pub Drill is Json {
   is_saved = true
+  version = 3
+
+  // For one of three, the second version asked "Can you count it?", whose true reply is yes.
+  // Today's question has the opposite one, so her reply is turned round, to stay as right as it
+  // was.
+  fn upgrade(take old: DrillV2) -> Drill {
+    puzzle = puzzle_on_page(old.reading, old.revisit)
+    phase = match old.phase {
+      :explained(choice, reply) if question(puzzle, choice) == :is_it_plural =>
+        Phase.explained(choice, not reply)
+      else => old.phase
+    }
+
+    Drill {
+      day: old.day,
+      reading: old.reading,
+      revisit: old.revisit,
+      revisits_since_story: old.revisits_since_story,
+      new_misses_since_story: old.new_misses_since_story,
+      deck: old.deck,
+      phase,
+      scores: old.scores,
+      causes: old.causes,
+      focus: old.focus,
+    }
+  }
+}
+
+type DrillV2 {
+  day: Size = 1,
+  reading: Reading,
+  revisit: Revisit? = none,
+  revisits_since_story: Int = 0,
+  new_misses_since_story: Int = 0,
+  deck: Deck = Deck(),
+  phase: Phase = :choosing,
+  scores: Scores = Scores {},
+  causes: Causes = Causes {},
+  focus: Focus = :anything,
+}
+  claim @phase.fits(puzzle_on_page(@reading, @revisit))
+  claim @phase is not :story_over(_) or @revisit is none
+
+pub DrillV2 is Json {
   version = 2
 
   // The first version may be asking about a "miss" that now counts, such as "wipes paint". She's
   // then told that she was right. Her scores and her pairs stay as they were saved.
-  fn upgrade(take old: DrillV1) -> Drill {
+  fn upgrade(take old: DrillV1) -> DrillV2 {
     puzzle = puzzle_on_page(old.reading, old.revisit)
     phase = match old.phase {
       :questioned(choice) | :explained(choice, _) if not old.phase.fits(puzzle) =>
@@ -69,7 +113,7 @@ pub Drill is Json {
       else => old.phase
     }
 
-    Drill {
+    DrillV2 {
       day: old.day,
       reading: old.reading,
       revisit: old.revisit,

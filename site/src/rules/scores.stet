@@ -46,6 +46,9 @@ pub fn Scores.after(self, puzzle: Puzzle, choice: Article) -> Scores {
   // One answer never costs her a mark in both skills.
   claim result.meaning.right > @meaning.right or result.sound == @sound
 
+  // No answer at a plural has any bearing on the score for sound.
+  claim if puzzle.kind() == :plural { result.sound == @sound }
+
   marked = verdict(puzzle, choice)
   tests_sound = choice.is_a_or_an() and marked != :miss
   Scores {

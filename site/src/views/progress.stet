@@ -19,7 +19,7 @@ pub view Progress() {
 }
 
 table describe(cause: Cause) -> Wording {
-  :noun      => both("The noun: can we count it?", "Слово: чи можна порахувати?")
+  :noun      => both("The noun: can we count it? Is it plural?", "Слово: чи можна порахувати? Чи це множина?")
   :situation => both("The situation: do we know which?", "Ситуація: чи знаємо, яке саме?")
   :slip      => both("Just a slip", "Просто помилка в артиклі")
 }
