@@ -57,6 +57,18 @@ test "the same miss can come from the noun or from the situation" {
   expect coach_says(tab)[0] == finding
 }
 
+test "if a right reply about the noun leaves the situation, she's told what that was" {
+  tab = open_tab("/")
+  answer(tab, ["an", "the", "nothing"])
+  tab.click("a")
+  tab.click("No")
+  expect coach_says(tab) == [
+    "It was the situation.",
+    "We can’t count it: some money, more money.",
+    "It was in the story before.",
+  ]
+}
+
 test "a reload comes back to the question, and a second tab follows along" {
   tab = open_tab("/")
   tab.click("the")

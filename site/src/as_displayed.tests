@@ -65,6 +65,7 @@ fn play_gap(tab: BrowserTab, edit pupil: Pupil, edit book: Markbook, passage: St
     book.findings.push(finding)
     expect coach_says(tab)[0] == finding.words
     expect coach_says(tab)[1].starts_with(opinion.fact(choice))
+    expect coach_says(tab)[2..] == opinion.further_facts(choice, reply)
     check_rewrite(tab, passage, noun, opinion.answers)
   } else {
     expect tab.texts(css(".accepted")) == opinion.answers

@@ -217,3 +217,9 @@ pub fn Opinion.finding(self, choice: Str, reply: Bool) -> Finding {
   // She knows the noun, so the situation is to blame only if the gap needed "the".
   if @answers == ["the"] { :situation } else { :slip }
 }
+
+// What she should be told after the true reply.
+pub fn Opinion.further_facts(self, choice: Str, reply: Bool) -> List<Text> {
+  if not @is_at_odds_with_noun(choice) or @finding(choice, reply) != :situation { return [] }
+  ["{if is_plural(@noun) { "They were" } else { "It was" }} in the story before."]
+}

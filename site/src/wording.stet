@@ -1,7 +1,7 @@
 // What the coach says, in simple English and in Ukrainian. The Ukrainian avoids the past tense of
 // "you", which would have to guess whether the pupil is a girl or a boy.
 import ./rules/grammar { Puzzle }
-import ./rules/marking { Cause, Question }
+import ./rules/marking { Cause, Question, diagnose, question }
 import ./rules/story { Article, a_or_an }
 import ./rules/words { Phrase }
 
@@ -62,10 +62,10 @@ pub fn why(puzzle: Puzzle) -> Wording {
   }
 }
 
-pub fn ask(question: Question, puzzle: Puzzle) -> Wording {
+pub fn ask(asked: Question, puzzle: Puzzle) -> Wording {
   word = puzzle.gap.phrase.word()
   this = if puzzle.gap.phrase.is_plural() { "these" } else { "this" }
-  match question {
+  match asked {
     :can_you_count_it => both(
       "Can you count “{word}” in English: one, two, three?",
       "Чи можна англійською порахувати «{word}»: один, два, три?",
@@ -80,9 +80,9 @@ pub fn ask(question: Question, puzzle: Puzzle) -> Wording {
 }
 
 // The true reply to the question, as a whole sentence.
-pub fn fact(question: Question, puzzle: Puzzle) -> Wording {
+fn fact(asked: Question, puzzle: Puzzle) -> Wording {
   (noun, is_plural) = (puzzle.noun(), puzzle.gap.phrase.is_plural())
-  match (question, question.true_reply(puzzle)) {
+  match (asked, asked.true_reply(puzzle)) {
     (:can_you_count_it, true) =>
       both("We can count it: one {noun.word}, two {noun.plural()}.", "Це можна порахувати.")
     (:can_you_count_it, false) =>
@@ -107,6 +107,17 @@ pub fn fact(question: Question, puzzle: Puzzle) -> Wording {
     (:is_there_only_one, false) if puzzle.follows_three() => both("There are three.", "Їх тут три.")
     (:is_there_only_one, false) => both("There are several.", "Їх тут кілька.")
   }
+}
+
+// What she's told after her reply. A fact about the noun wouldn't explain "It was the situation".
+pub fn facts(puzzle: Puzzle, choice: Article, reply: Bool) -> List<Wording> {
+  asked = question(puzzle, choice)
+  var told = [fact(asked, puzzle)].list()
+  if asked is :can_you_count_it | :is_it_plural and diagnose(puzzle, choice, reply) == :situation {
+    told.push(fact(:was_it_mentioned, puzzle))
+  }
+
+  told
 }
 
 pub table finding(cause: Cause) -> Wording {

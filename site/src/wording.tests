@@ -1,4 +1,3 @@
-import ./rules/marking { question }
 import ./rules/samples { drops, has_one, has_some, has_three, in_plural, in_the, spills }
 
 fn told(puzzle: Puzzle, choice: Article) -> Text { fact(question(puzzle, choice), puzzle).english }

@@ -140,6 +140,11 @@ pub proof fn the_situation_is_blamed_only_if_it_mattered(puzzle: Puzzle, choice:
   spec right_reply = question(puzzle, choice).true_reply(puzzle)
 
   claim (diagnose(puzzle, choice, right_reply) == :situation) == not puzzle.accepts(mended)
+
+  // So it's true when she's then told that it was in the story before.
+  claim if diagnose(puzzle, choice, right_reply) == :situation {
+    puzzle.standing() == :mentioned and Question.was_it_mentioned.true_reply(puzzle)
+  }
 }
 
 // Which question a miss brings and what each reply shows, in terms of the word list and the lines.

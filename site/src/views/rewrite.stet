@@ -1,9 +1,9 @@
 // After a miss: what she misjudged, and the same sentence after two openings.
 import ../rules/contrast { Contrast }
-import ../rules/marking { correction, diagnose, question }
+import ../rules/marking { correction, diagnose }
 import ../rules/story { Article }
 import ../state
-import ../wording { both, fact, finding, why }
+import ../wording { both, facts, finding, why }
 import ./opening { Opening }
 import ./say { Say }
 
@@ -17,7 +17,7 @@ pub view Rewrite(contrast: Contrast, choice: Article, reply: Bool) {
     on.keydown.enter.prevent={if not event.repeat { state.go_on() }}
   >
     <h3><Say wording={finding(diagnose(told, choice, reply))}/></h3>
-    <p><Say wording={fact(question(told, choice), told)}/></p>
+    for fact in facts(told, choice, reply) key fact.english { <p><Say wording={fact}/></p> }
   </div>
   <Opening
     class="told"
