@@ -1,6 +1,7 @@
 // The four buttons, and the word that they go before.
 import ../rules/grammar { Puzzle }
 import ../rules/story { Article }
+import ../rules/translations { translation }
 import ../rules/words { Phrase }
 import ../state
 import ../wording { both }
@@ -42,8 +43,8 @@ view WordCard(phrase: Phrase) {
   <p class="word-card">
     <span class="picture" aria-hidden="true">{phrase.noun.picture}</span>
     <span>
-      <b>{phrase.noun.word}</b>
-      <Ukrainian text={phrase.noun.translation}/>
+      <b>{phrase.word()}</b>
+      <Ukrainian text={translation(phrase)}/>
       if phrase.adjective is some(adjective) {
         <Ukrainian text="{adjective.word} — {adjective.translation}"/>
       }

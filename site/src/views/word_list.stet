@@ -2,11 +2,12 @@
 import fields
 import extra/data_table { DataTable }
 import ../rules/story { a_or_an }
+import ../rules/translations { plural_translation }
 import ../rules/words { Adjective, Kind, Noun, Phrase }
 import ../wording { both }
 import ./say { Say }
 
-data Entry { word: Text, ukrainian: Text, kind: Text, sound: Text, example: Text }
+data Entry { word: Text, ukrainian: Text, kind: Text, sound: Text, example: Text, plural: Text = "" }
 Entry is fields.Fields
 
 table describe(kind: Kind) -> Str {
@@ -38,7 +39,9 @@ fn noun_entry(noun: Noun) -> Entry {
     :unique => "the {noun.word}"
   }
 
-  entry(phrase, noun.translation, describe(noun.kind), example)
+  var found = entry(phrase, noun.translation, describe(noun.kind), example)
+  if plural_translation(noun) is some(ukrainian) { found.plural = "{noun.plural()} — {ukrainian}" }
+  found
 }
 
 fn adjective_entry(adjective: Adjective) -> Entry {
@@ -55,6 +58,7 @@ pub view WordList() {
     data_table.column("kind", "Kind", filter: true),
     data_table.column("sound", "First sound"),
     data_table.column("example", "The first time"),
+    data_table.column("plural", "Plural"),
   ]
   live table =
     data_table.table(entries, row => "{row.word} {row.kind}", @columns, default_sort: "word")
