@@ -6,8 +6,21 @@ import ../rules/words { Noun }
 
 pub data Spot { x: Int, y: Int, size: Int }
 
-// A prop has its name tag once the story has mentioned it.
-pub data Prop { key noun: Noun, spot: Spot, count: Int = 1, is_mentioned: Bool = true }
+// A prop has its name tag once the story has mentioned it. `tag_drop` lowers that from its usual
+// place.
+pub data Prop {
+  key noun: Noun,
+  spot: Spot,
+  count: Int = 1,
+  is_mentioned: Bool = true,
+  tag_drop: Int = 0,
+}
+
+// The middles of the first and last things that there's room for in the row.
+const row_start = 282
+const row_end = 549
+
+const roomy_step = 89
 
 pub fn Prop.name(self) -> Text {
   if @count == 1 { "{@noun.word}" } else { @noun.plural() }
@@ -42,17 +55,21 @@ pub fn props(place: Place, lines: [Line]) -> List<Prop> {
     is_mentioned: lines.any(line => line.mentions(fixture.noun)),
   })
 
-  var x = 282
+  var row = List<Noun>()
   for line in lines {
     noun = line.topic.noun() else continue
-    if found.any(prop => prop.noun == noun) { continue }
+    if not row.has(noun) and not found.any(prop => prop.noun == noun) { row.push(noun) }
+  }
+
+  // A fifth thing makes the others move up, and then their tags have to be on two levels.
+  step = min(roomy_step, (row_end - row_start) / max(row.size - 1, 1))
+  for i, noun in row {
     found.push(Prop {
       noun,
-      spot: spot(x, 168, 44),
-      count: if line.topic is :three(_) { 3 } else { 1 },
+      spot: spot(row_start + i * step, 168, 44),
+      count: if lines.any(line => line.mentions(noun) and line.topic.is_plural()) { 3 } else { 1 },
+      tag_drop: if step == roomy_step { 0 } else if i % 2 == 0 { -5 } else { 15 },
     })
-
-    x += 89
   }
 
   found

@@ -5,6 +5,7 @@ import ../rules/translations { translation }
 import ../rules/words { Phrase }
 import ../state
 import ../wording { both }
+import ./emoji { Emoji }
 import ./listen { Listen }
 import ./say { Say, Ukrainian }
 
@@ -41,7 +42,7 @@ pub view Choices(puzzle: Puzzle, chosen: Article?, shows_answers: Bool) {
 
 view WordCard(phrase: Phrase) {
   <p class="word-card">
-    <span class="picture" aria-hidden="true">{phrase.noun.picture}</span>
+    <span class="picture" aria-hidden="true"><Emoji phrase={phrase}/></span>
     <span>
       <b>{phrase.word()}</b>
       <Ukrainian text={translation(phrase)}/>

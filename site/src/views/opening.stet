@@ -1,6 +1,6 @@
 // One side of a contrast: a short opening, a sketch of what it brings in, and the sentence.
 import ../rules/grammar { Puzzle }
-import ../rules/story { Article, Topic }
+import ../rules/story { Article }
 import ../wording { Wording }
 import ./passage { Passage }
 import ./say { Say }
@@ -35,9 +35,12 @@ pub view Opening(
 
 // Pictures of what the reader has in mind on reaching the gap.
 fn sketch(puzzle: Puzzle) -> Text {
+  // A known plural is several, even if one of them has been picked out since.
+  if puzzle.kind() == :plural and puzzle.standing() != :new { return puzzle.noun().picture.repeat(3) }
+
   latest = puzzle.opening.last_where(line => line.topic.noun() is not none)
   if latest is some(line) and line.topic.noun() is some(noun) {
-    return noun.picture.repeat(if line.topic is :three(_) { 3 } else { 1 })
+    return noun.picture.repeat(if line.topic.is_plural() { 3 } else { 1 })
   }
 
   if puzzle.standing() == :new { "" } else { "{puzzle.noun().picture}" }

@@ -3,6 +3,7 @@ import ../rules/deck { Card }
 import ../rules/marking { Cause }
 import ../state
 import ../wording { Wording, both }
+import ./emoji { Emoji }
 import ./say { Say }
 import ./skills { Bar, Skills }
 import ./start_over { StartOver }
@@ -64,7 +65,7 @@ view WaitingCard(card: Card) {
   gap = card.contrast.told.gap
 
   <li>
-    <span aria-hidden="true">{gap.phrase.noun.picture}</span>
+    <span aria-hidden="true"><Emoji phrase={gap.phrase}/></span>
     <span class="sentence">"{gap.frame.before}___ {gap.phrase.text()}{gap.frame.after}"</span>
     <span class="badge" class.success={card.has_passed_once}>
       "{Int(card.has_passed_once)} of 2"
