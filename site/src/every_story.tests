@@ -11,7 +11,7 @@ import ./rules/words { Phrase }
 
 pub fn expect_reader_agrees(puzzle: Puzzle) {
   lines = (puzzle.opening + [puzzle.gap.filled(:the)]).map(line => line.text())
-  opinion = opinion_of(lines, puzzle.gap.phrase.text(), puzzle.noun().word)
+  opinion = opinion_of(lines, puzzle.gap.phrase.text(), puzzle.gap.phrase.word())
   expect (lines, opinion.answers) == (lines, puzzle.answers().map(answer => "{answer.name}"))
 }
 
@@ -31,6 +31,6 @@ test "the reader accepts the same articles as the page, for every thing in every
   }
 
   here = scene(place)
-  expect here.plots.all(plot => plot.things.all(thing => seen.has(thing)))
+  expect here.all_plots().all(plot => plot.things.all(thing => seen.has(thing)))
   expect (here.unique + here.usual).all(fixture => seen.has(Phrase { noun: fixture.noun }))
 }

@@ -120,7 +120,7 @@ test "every word on every card is whole, at any width" {
   if not shows_ukrainian { tab.click("Українська") }
   for drill in gaps_with_every_phrase() {
     tab.store(:local, "drill", json.encode(drill))
-    expect tab.texts(css(".word-card b")) == [drill.puzzle().noun().word]
+    expect tab.texts(css(".word-card b")) == [drill.puzzle().gap.phrase.word()]
     expect tab.count(css(".word-card > :is(.picture, button)")) == 2
     expect_whole_words(tab)
     if width >= 320 { expect_nothing_cut_off(tab) }

@@ -21,7 +21,7 @@ const unlike_their_letter =
 
 // Each place, with what it has one of and what it usually has.
 const places: List<(Text, Text, Text)> = [
-  ("kitchen", "door clock", "window milk honey"),
+  ("kitchen", "door clock", "window milk honey cup fork spoon"),
   ("street", "", "bus"),
   ("classroom", "door clock teacher", "window"),
   ("canteen", "clock head_teacher", "cook salt bread"),

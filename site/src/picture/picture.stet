@@ -62,7 +62,9 @@ view Thing(prop: Prop, is_lit: Bool) {
         }
         else => <text class="emoji" font-size={size}>{prop.noun.picture}</text>
       }
-      if prop.is_mentioned { <Tag name={prop.name()} y={size / 2 + 14 + prop.tag_drop}/> }
+      if prop.is_mentioned {
+        <Tag name={prop.name()} y={size / 2 + 14 + prop.tag_drop}/>
+      }
     </g>
   </g>
 }

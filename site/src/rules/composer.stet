@@ -5,7 +5,7 @@ import random { Rng }
 import ./cast { Cast }
 import ./places { Place, usually_has }
 import ./scenes { Fixture, Plot, scene }
-import ./story { Gap, Line }
+import ./story { Gap, Line, Topic }
 import ./words { Phrase }
 
 // Some lines to read, and then a gap to fill.
@@ -13,23 +13,36 @@ pub data Beat { lines: List<Line> = [], gap: Gap }
 pub Beat is Json
 
 // A verb like "spill" comes only after a mention of its stuff, in these lines or in an earlier gap.
-// And there are never three of any stuff, which would leave it open which was meant.
+// And no stuff is ever in the plural, which would leave it open which was meant. Nor are there ever
+// three scissors.
 pub spec fn introduces_its_stuff(opening: [Line], beats: [Beat]) -> Bool {
   counts_only_things(opening)
-    and beats.all(beat => counts_only_things(beat.lines))
+    and beats.all(
+      beat => counts_only_things(beat.lines) and not is_stuff_in_plural(beat.gap.phrase)
+    )
     and every i in 0..beats.size {
       not beats[i].gap.takes_part or is_introduced(opening, beats, i)
     }
 }
 
 spec fn is_introduced(opening: [Line], beats: [Beat], position: Int) -> Bool {
-  noun = beats[position].gap.phrase.noun
-  opening.any(line => line.mentions(noun))
-    or any earlier in 0..position { beats[earlier].gap.phrase.noun == noun }
+  phrase = beats[position].gap.phrase
+  opening.any(line => line.tells_about(phrase)) or any earlier in 0..position {
+    beats[earlier].gap.phrase.noun == phrase.noun
+      and beats[earlier].gap.phrase.kind() == phrase.kind()
+  }
 }
 
 spec fn counts_only_things(lines: [Line]) -> Bool {
-  lines.all(line => not (line.topic is :three(noun) and noun.kind.can_be_stuff()))
+  lines.all(line => match line.topic {
+    :place(_) => true
+    :three(noun) => noun.kind is :countable | :unique
+    :one(phrase) | :filled(_, phrase) => not is_stuff_in_plural(phrase)
+  })
+}
+
+fn is_stuff_in_plural(phrase: Phrase) -> Bool {
+  phrase.in_plural and phrase.noun.kind.can_be_stuff()
 }
 
 // What a story gives extra practice in.
@@ -37,16 +50,27 @@ pub type Focus = anything | nouns | situations | sounds
 pub Focus is Json
 
 // How much of a plot is told, and how its thing comes in.
-type Telling = first_only | both_sentences | after_lead_in | one_of_three
+type Telling = first_only | both_sentences | after_lead_in | whole_plot | one_of_three | one_of_some
 
-type Wish = any_thing | countable | stuff | misleading_spelling
+// On average, this has as many new gaps as known ones.
+fn plural_telling(edit rng: Rng) -> Telling {
+  match rng.below(6) {
+    0 | 1 => :first_only
+    2 => :whole_plot
+    else => :both_sentences
+  }
+}
+
+// All but the last are for a singular.
+type Wish = any_thing | countable | stuff | misleading_spelling | plural
 
 fn Wish.is_met_by(self, thing: Phrase) -> Bool {
   match self {
-    :any_thing => true
-    :countable => thing.noun.kind == :countable
-    :stuff => thing.noun.kind.can_be_stuff()
-    :misleading_spelling => thing.has_misleading_spelling()
+    :any_thing => not thing.is_plural()
+    :countable => thing.kind() == :countable
+    :stuff => thing.kind().can_be_stuff()
+    :misleading_spelling => thing.has_misleading_spelling() and not thing.is_plural()
+    :plural => thing.is_plural() and not is_stuff_in_plural(thing)
   }
 }
 
@@ -54,9 +78,12 @@ fn pick<T: Copy>(edit rng: Rng, items: [T]) -> T {
   rng.choice(items) else panic("there's nothing to pick from")
 }
 
-// The focus comes first, so that no other wish can use up the only plot that meets it.
-fn outline(edit rng: Rng, focus: Focus) -> List<(Wish, Telling)> {
-  claim result.all(((wish, telling)) => telling != :one_of_three or wish == :countable)
+// The focus comes first, so that no other wish can use up the only plot that meets it. The
+// plural comes last, since it has the spare plots to fall back on.
+fn outline(edit rng: Rng, focus: Focus, has_plurals: Bool) -> List<(Wish, Telling)> {
+  claim result.all(
+    ((wish, telling)) => telling is not :one_of_three | :one_of_some or wish == :countable
+  )
 
   extra: (Wish, Telling) = match focus {
     :nouns => (:stuff, :first_only)
@@ -69,16 +96,28 @@ fn outline(edit rng: Rng, focus: Focus) -> List<(Wish, Telling)> {
     }
   }
 
-  [
+  var wishes: List<(Wish, Telling)> = [
     extra,
     (:stuff, if rng.chance(0.6) { :both_sentences } else { :first_only }),
     (:countable, :both_sentences),
-    (:countable, if rng.chance(0.3) { :one_of_three } else { :first_only }),
+    (
+      :countable,
+      if rng.chance(0.3) {
+        :one_of_three
+      } else if has_plurals and rng.chance(0.3) {
+        :one_of_some
+      } else {
+        :first_only
+      },
+    ),
   ]
+  if has_plurals { wishes.push((:plural, plural_telling(edit rng))) }
+  wishes
 }
 
 fn tell(cast: Cast, plot: Plot, thing: Phrase, stand_in: Phrase?, telling: Telling) -> List<Beat> {
-  proved require telling != :one_of_three or thing.noun.kind == :countable
+  proved require telling is not :one_of_three | :one_of_some or thing.kind() == :countable
+  proved require not is_stuff_in_plural(thing)
   claim introduces_its_stuff([], result)
 
   // Once a thing is in the story, it needs no adjective.
@@ -94,27 +133,45 @@ fn tell(cast: Cast, plot: Plot, thing: Phrase, stand_in: Phrase?, telling: Telli
   }
 
   follow_up = Gap { ..first, phrase: short }
+  brought_in = Beat { lines: [Line { frame: lead_in, topic: :one(thing) }], gap: follow_up }
 
   match telling {
     :first_only => [Beat { gap: first }]
     :both_sentences => [Beat { gap: first }, Beat { gap: second }]
-    :after_lead_in => [
-      Beat { lines: [Line { frame: lead_in, topic: :one(thing) }], gap: follow_up },
-    ]
-    // There's no second sentence, since it could be about this one or either of the others.
-    :one_of_three => [
-      Beat { lines: [Line { frame: lead_in, topic: :three(thing.noun) }], gap: follow_up },
-    ]
+    :after_lead_in => [brought_in]
+    :whole_plot => [brought_in, Beat { gap: second }]
+    // There's no second sentence, since it could be about this one or any of the others.
+    :one_of_three | :one_of_some => {
+      topic = if telling == :one_of_three {
+        Topic.three(thing.noun)
+      } else {
+        Topic.one(Phrase { ..short, in_plural: true })
+      }
+
+      [Beat { lines: [Line { frame: lead_in, topic }], gap: follow_up }]
+    }
   }
 }
 
 // Tells each wish with a plot of its own. A wish that no remaining plot can meet is passed over.
-fn tell_plots(edit rng: Rng, place: Place, cast: Cast, focus: Focus) -> List<Beat> {
+fn tell_plots(
+  edit rng: Rng,
+  place: Place,
+  cast: Cast,
+  focus: Focus,
+  has_plurals: Bool,
+) -> List<Beat> {
   claim introduces_its_stuff([], result)
 
   var plots = scene(place).plots, threads = List<List<Beat>>(), has_something_new = false
   rng.shuffle(edit plots)
-  for (wish, planned) in outline(edit rng, focus) {
+  if has_plurals {
+    var spare = scene(place).spare_plots
+    rng.shuffle(edit spare)
+    plots.append(spare)
+  }
+
+  for (wish, planned) in outline(edit rng, focus, has_plurals) {
     // Each thread brings in its own stuff, so they can be told in any order.
     invariant every thread in threads { introduces_its_stuff([], thread) }
 
@@ -122,10 +179,14 @@ fn tell_plots(edit rng: Rng, place: Place, cast: Cast, focus: Focus) -> List<Bea
       plots.find_where(plot => plot.things.any(thing => wish.is_met_by(thing))) else continue
     plot = plots.remove(position)
     thing = pick(edit rng, plot.things.filter(thing => wish.is_met_by(thing)))
-    stand_in = rng.choice(plot.things.filter(other => not other.noun.could_be(thing.noun)))
+    stand_in = rng.choice(
+      plot.things.filter(
+        other => other.is_plural() == thing.is_plural() and not other.noun.could_be(thing.noun)
+      )
+    )
 
-    // The last thing has to be a new one, if all the others were usual here or had a lead-in.
-    telling = if planned == :one_of_three and not has_something_new {
+    // The last singular has to be a new one, if all the others were usual here or had a lead-in.
+    telling = if planned is :one_of_three | :one_of_some and not has_something_new {
       Telling.first_only
     } else {
       planned
@@ -157,12 +218,19 @@ fn glance_at(cast: Cast, fixture: Fixture) -> Beat {
   }
 }
 
-pub fn compose(place: Place, cast: Cast, focus: Focus, seed: Int) -> List<Beat> {
+// Without `has_plurals`, a seed has to give the story that it always has, so nothing more is drawn.
+pub fn compose(
+  place: Place,
+  cast: Cast,
+  focus: Focus,
+  seed: Int,
+  has_plurals: Bool = true,
+) -> List<Beat> {
   claim introduces_its_stuff([], result)
 
   var rng = random.new(seed)
   here = scene(place)
-  var beats = tell_plots(edit rng, place, cast, focus)
+  var beats = tell_plots(edit rng, place, cast, focus, has_plurals)
 
   // A fixture may come between two mentions, so she has to look back further than one line.
   var fixtures = [pick(edit rng, here.unique)].list()

@@ -1,5 +1,5 @@
 import ./contrast { contrast }
-import ./grammar { Puzzle, Reason }
+import ./grammar { Puzzle, Reason, Standing }
 import ./samples { read_out }
 
 const olia_and_emma = Cast { hero: :olia, friend: :emma }
@@ -16,14 +16,15 @@ fn puzzles(place: Place, focus: Focus, seed: Int) -> List<Puzzle> {
   found
 }
 
-test "every story has something new, mentioned, unique and uncountable" (
+test "every story has something new, mentioned, unique and uncountable, and a plural" (
   place: Place,
   focus: Focus,
   seed: Int,
 ) {
-  story = puzzles(place, focus, seed)
-  expect 5 <= story.size <= 8
-  expect story[0].opening[0].topic == :place(place)
+  whole = puzzles(place, focus, seed)
+  story = whole.filter(puzzle => puzzle.kind() != :plural)
+  expect 5 <= story.size <= 8 and story.size < whole.size <= 10
+  expect whole[0].opening[0].topic == :place(place)
   expect story.any(puzzle => puzzle.standing() == :new)
   expect story.any(puzzle => puzzle.standing() == :mentioned)
   expect story.any(puzzle => puzzle.standing() == :only_one)
@@ -34,7 +35,8 @@ test "every story has something new, mentioned, unique and uncountable" (
 test "a playground story has something new, even among things that are usual there" {
   focus = each(Focus.all)
   for seed in 0..1500 {
-    expect puzzles(:playground, focus, seed).any(puzzle => puzzle.standing() == :new)
+    expect puzzles(:playground, focus, seed)
+      .any(puzzle => puzzle.standing() == :new and puzzle.kind() != :plural)
   }
 }
 
@@ -61,15 +63,15 @@ test "a verb that may take only some of the stuff comes after a mention of it" (
   }
 }
 
-test "once one of three has been picked out, the story doesn't come back to it" (
+test "once one of several has been picked out, the story doesn't come back to it" (
   place: Place,
   focus: Focus,
   seed: Int,
 ) {
   for puzzle in puzzles(place, focus, seed) {
-    if puzzle.opening.any(line => line.topic == :three(puzzle.noun())) {
-      expect puzzle.standing() == :one_of_several
-    }
+    is_after_several =
+      puzzle.opening.any(line => line.mentions(puzzle.noun()) and line.topic.is_plural())
+    if is_after_several and puzzle.kind() != :plural { expect puzzle.standing() == :one_of_several }
   }
 }
 
@@ -80,7 +82,9 @@ test "a story's focus adds practice in it" (place: Place, seed: Int) {
 
   stuff = puzzles(place, :nouns, seed).filter(puzzle => puzzle.noun().kind.can_be_stuff())
   expect Set.of(stuff.map(puzzle => puzzle.noun())).size >= 2
-  expect puzzles(place, :situations, seed).count(puzzle => puzzle.standing() == :mentioned) >= 2
+  expect puzzles(place, :situations, seed)
+      .count(puzzle => puzzle.standing() == :mentioned and puzzle.kind() != :plural)
+    >= 2
 }
 
 test "every reason comes up within a few days" {
@@ -91,9 +95,7 @@ test "every reason comes up within a few days" {
     }
   }
 
-  // No story has a plural gap yet.
-  expect Reason.all.filter(reason => not seen.has(reason))
-    == [:new_plural, :known_plural, :some_of_them, :usual_plural]
+  expect seen.size == Reason.all.size
 }
 
 test "no rewrite calls a thing new just after bringing it in by another name" {
@@ -107,4 +109,30 @@ test "no rewrite calls a thing new just after bringing it in by another name" {
       expect not read_out(contrast(puzzle).retold).ends_with(wrongly_taught)
     }
   }
+}
+
+fn many_stories(place: Place, focus: Focus) -> List<Puzzle> {
+  var found = List<Puzzle>()
+  for seed in 0..200 { found.append(puzzles(place, focus, seed)) }
+  found
+}
+
+test "in every place, a third of the plurals are new and a third known, and some things are picked out" {
+  gaps = many_stories(each(Place.all), each(Focus.all))
+  plurals = gaps.filter(puzzle => puzzle.kind() == :plural)
+  for standing in [Standing.new, Standing.mentioned] {
+    expect 3 * plurals.count(puzzle => puzzle.standing() == standing) >= plurals.size
+  }
+
+  picked_out = gaps.filter(puzzle => puzzle.standing() == :one_of_several)
+  expect picked_out.any(puzzle => puzzle.follows_three())
+    and picked_out.any(puzzle => not puzzle.follows_three())
+}
+
+test "at least thirty nouns have a plural gap, including those with no -s and no singular" {
+  gaps = Place.all.flat_map(place => many_stories(place, :anything))
+  words =
+    Set.of(gaps.filter(puzzle => puzzle.kind() == :plural).map(puzzle => puzzle.gap.phrase.word()))
+  expect words.size >= 30
+  for word in ["mice", "geese", "scissors", "trousers"] { expect words.has(word) }
 }

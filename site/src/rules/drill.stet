@@ -151,11 +151,13 @@ fn puzzle_on_page(reading: Reading, revisit: Revisit?) -> read Puzzle {
   if revisit is some(open) { open.puzzle() } else { reading.puzzle }
 }
 
-// Everyone begins with the same story, which was picked for having one of each kind of gap.
+// Everyone begins with the same story, which was picked for having one of each kind of gap, apart
+// from a plural.
 const first_seed = 74
 
 pub fn Drill.new() -> Drill {
-  Drill { reading: Reading(:kitchen, Cast { hero: :olia, friend: :emma }, :anything, first_seed) }
+  cast = Cast { hero: :olia, friend: :emma }
+  Drill { reading: Reading(:kitchen, cast, :anything, first_seed, has_plurals: false) }
 }
 
 pub fn Drill.puzzle(self) -> read Puzzle { puzzle_on_page(@reading, @revisit) }

@@ -136,7 +136,7 @@ test "however many are waiting, a miss in a story comes back at one of the next 
 ) {
   var rng = random.new(seed), drill = with_older_pairs_due(), owed = List<Contrast>()
   for _ in 0..12 {
-    mistakes = rng.below(256)
+    mistakes = rng.below(1024)
     missed = play_story(edit drill, gap => (mistakes >> gap) % 2 == 1)
     revisited = play_break(edit drill, passes: rng.chance(0.5))
     expect owed.all(pair => revisited.has(pair))

@@ -29,6 +29,7 @@ pub table has_only_one(place: Place, noun: Noun) -> Bool {
 pub table usually_has(place: Place, noun: Noun) -> Bool {
   :kitchen or :classroom or :bedroom | :window                     => true
   :kitchen                           | :milk or :honey             => true
+  :kitchen                           | :cup or :fork or :spoon     => true
   :street                            | :bus                        => true
   :canteen                           | :cook or :salt or :bread    => true
   :playground                        | :slide or :rubbish or :ball => true

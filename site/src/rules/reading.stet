@@ -19,8 +19,14 @@ pub type Reading {
 
 pub Reading is Json
 
-pub fn Reading.new(place: Place, cast: Cast, focus: Focus, seed: Int) -> Reading {
-  var beats = compose(place, cast, focus, seed)
+pub fn Reading.new(
+  place: Place,
+  cast: Cast,
+  focus: Focus,
+  seed: Int,
+  has_plurals: Bool = true,
+) -> Reading {
+  var beats = compose(place, cast, focus, seed, has_plurals: has_plurals)
   first = beats.remove(0)
   Reading { place, cast, puzzle: Puzzle { opening: first.lines, gap: first.gap }, to_come: beats }
 }

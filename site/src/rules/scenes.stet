@@ -3,7 +3,7 @@
 //
 // A sentence with a gap has to read well both when its thing is new and when it's known, since
 // that's what lets a different opening change its answer. A lead-in has to read well with one
-// thing or with three.
+// thing or with several. A plot lists a plural only if all its sentences read well with that.
 import ./places { Place }
 import ./words { Adjective, Noun, Phrase }
 
@@ -13,7 +13,16 @@ pub data Plot { things: List<Phrase>, lead_in: Text, first: Text, second: Text, 
 // A sentence about something that's in the place from the start.
 pub data Fixture { noun: Noun, lead_in: Text, sentence: Text }
 
-pub data Scene { setting: Text, plots: List<Plot>, unique: List<Fixture>, usual: List<Fixture> }
+// `spare_plots` have only plurals, so there's always a plot left for those.
+pub data Scene {
+  setting: Text,
+  plots: List<Plot>,
+  spare_plots: List<Plot>,
+  unique: List<Fixture>,
+  usual: List<Fixture>,
+}
+
+pub fn Scene.all_plots(self) -> List<Plot> { @plots + @spare_plots }
 
 fn plot(things: [Phrase], lines: [Str; 3], takes_part: Bool = false) -> Plot {
   Plot { things, lead_in: lines[0], first: lines[1], second: lines[2], takes_part }
@@ -22,6 +31,8 @@ fn plot(things: [Phrase], lines: [Str; 3], takes_part: Bool = false) -> Plot {
 fn plain(noun: Noun) -> Phrase { Phrase { noun } }
 
 fn described(adjective: Adjective, noun: Noun) -> Phrase { Phrase { noun, adjective } }
+
+fn several(noun: Noun) -> Phrase { Phrase { noun, in_plural: true } }
 
 table lead_in_for(noun: Noun) -> Str {
   :sun or :moon             => "[hero] is on a strange planet with _."
@@ -42,15 +53,24 @@ const kitchen = Scene {
   setting: "It is morning. [hero] is in the _.",
   plots: [
     plot(
-      [plain(:apple), plain(:orange), described(:red, :apple), described(:enormous, :pear)],
+      [
+        plain(:apple), plain(:orange), described(:red, :apple), described(:enormous, :pear),
+        several(:apple), several(:orange),
+      ],
       ["Dad gives [hero] _.", "[hero] washes _.", "[hero] puts _ in [her] lunch box."],
     ),
     plot(
-      [plain(:egg), plain(:omelette), described(:big, :egg), described(:ukrainian, :pancake)],
+      [
+        plain(:egg), plain(:omelette), described(:big, :egg), described(:ukrainian, :pancake),
+        several(:egg), several(:pancake),
+      ],
       ["Dad makes _ for [hero].", "[hero] puts _ on [her] plate.", "[hero] cuts _ in half."],
     ),
     plot(
-      [plain(:uniform), plain(:umbrella), plain(:hat), described(:orange, :scarf)],
+      [
+        plain(:uniform), plain(:umbrella), plain(:hat), described(:orange, :scarf),
+        plain(:trousers), several(:glove),
+      ],
       [
         "Mum buys _ for [hero].",
         "[hero] finds _ on [her] chair.",
@@ -70,6 +90,16 @@ const kitchen = Scene {
       ["Grandpa sends [hero] _.", "[hero] takes _ out of a parcel.", "[hero] shows _ to Mum."],
     ),
   ],
+  spare_plots: [
+    plot(
+      [several(:spoon), several(:fork), several(:cup)],
+      ["Mum hands [hero] _.", "[hero] dries _ with a towel.", "[hero] puts _ on a tray."],
+    ),
+    plot(
+      [several(:mouse), several(:spider), several(:beetle)],
+      ["Grandma points at _.", "[hero] sees _ behind a cupboard.", "Dad chases _ outside."],
+    ),
+  ],
   unique: [fixture(:clock, "[hero] looks at _."), fixture(:door, "[hero] closes _.")],
   usual: [
     fixture(:window, "[hero] opens _."),
@@ -82,11 +112,17 @@ const street = Scene {
   setting: "[hero] and [friend] are walking down the _.",
   plots: [
     plot(
-      [plain(:cat), plain(:owl), described(:huge, :dog), described(:old, :horse)],
+      [
+        plain(:cat), plain(:owl), described(:huge, :dog), described(:old, :horse), several(:dog),
+        several(:horse), several(:goose),
+      ],
       ["[hero] hears _.", "[hero] sees _ behind a fence.", "[friend] takes a photo of _."],
     ),
     plot(
-      [described(:old, :key), described(:one_pound, :coin), plain(:mp3_player), plain(:glove)],
+      [
+        described(:old, :key), described(:one_pound, :coin), plain(:mp3_player), plain(:glove),
+        several(:key), several(:coin),
+      ],
       ["[friend] drops _.", "[hero] picks up _.", "[hero] gives _ to [friend]."],
     ),
     plot(
@@ -103,6 +139,16 @@ const street = Scene {
       takes_part: true,
     ),
   ],
+  spare_plots: [
+    plot(
+      [several(:snail), several(:ant), several(:beetle)],
+      ["[friend] spots _.", "[hero] steps over _.", "[friend] moves _ to a safe place."],
+    ),
+    plot(
+      [several(:balloon), several(:hat), several(:umbrella)],
+      ["A strong wind blows _ away.", "[hero] runs after _.", "[friend] catches _."],
+    ),
+  ],
   unique: [fixture(:sun, "[hero] points at _.")],
   usual: [fixture(:bus, "[hero] runs for _.")],
 }
@@ -111,7 +157,10 @@ const classroom = Scene {
   setting: "[hero] and [friend] are in the _.",
   plots: [
     plot(
-      [plain(:pencil), plain(:ruler), described(:orange, :crayon), described(:old, :pen)],
+      [
+        plain(:pencil), plain(:ruler), described(:orange, :crayon), described(:old, :pen),
+        several(:pencil), several(:crayon), several(:pen),
+      ],
       ["[hero] loses _.", "[hero] finds _ under [her] desk.", "[hero] lends _ to [friend]."],
     ),
     plot(
@@ -143,6 +192,16 @@ const classroom = Scene {
       ],
     ),
   ],
+  spare_plots: [
+    plot(
+      [several(:mouse), several(:elephant), several(:robot)],
+      ["[friend] tells a story about _.", "[hero] draws _.", "[hero] cuts _ out of paper."],
+    ),
+    plot(
+      [plain(:scissors), several(:envelope), several(:feather)],
+      ["[friend] loses _.", "[hero] finds _ under a chair.", "[hero] passes _ to [friend]."],
+    ),
+  ],
   unique: [
     fixture(:teacher, "[hero] says hello to _."),
     fixture(:door, "[hero] closes _."),
@@ -169,11 +228,14 @@ const canteen = Scene {
       takes_part: true,
     ),
     plot(
-      [plain(:fork), plain(:spoon), described(:empty, :cup)],
+      [plain(:fork), plain(:spoon), described(:empty, :cup), several(:fork), several(:spoon)],
       ["[friend] drops _.", "[hero] picks up _.", "[hero] washes _."],
     ),
     plot(
-      [plain(:ice_cream), described(:ukrainian, :biscuit), described(:enormous, :doughnut)],
+      [
+        plain(:ice_cream), described(:ukrainian, :biscuit), described(:enormous, :doughnut),
+        several(:biscuit), several(:doughnut),
+      ],
       [
         "[hero] wins _ in a quiz.",
         "[hero] puts _ on [friend]’s tray.",
@@ -182,12 +244,30 @@ const canteen = Scene {
       takes_part: true,
     ),
     plot(
-      [plain(:avocado), plain(:banana), described(:huge, :orange)],
+      [
+        plain(:avocado), plain(:banana), described(:huge, :orange), several(:banana),
+        several(:orange),
+      ],
       [
         "[hero] brings _ from home.",
         "[hero] takes _ out of [her] bag.",
         "[friend] helps to peel _.",
       ],
+    ),
+  ],
+  spare_plots: [
+    plot(
+      [several(:strawberry), several(:olive)],
+      [
+        "A girl gives [hero] _.",
+        "[hero] puts _ in a bowl.",
+        "Oops! [hero] spills _ on [her] tray.",
+      ],
+      takes_part: true,
+    ),
+    plot(
+      [several(:tomato), several(:carrot), several(:egg)],
+      ["[friend] brings _ for lunch.", "[hero] cuts up _.", "[hero] puts _ in a salad."],
     ),
   ],
   unique: [
@@ -201,11 +281,17 @@ const playground = Scene {
   setting: "[hero] and [friend] are outside in the _.",
   plots: [
     plot(
-      [described(:orange, :frisbee), plain(:ball), described(:yellow, :balloon)],
+      [
+        described(:orange, :frisbee), plain(:ball), described(:yellow, :balloon), several(:ball),
+        several(:balloon),
+      ],
       ["[friend] throws _.", "[hero] catches _.", "Oh no! [hero] throws _ over a wall."],
     ),
     plot(
-      [plain(:ant), plain(:snail), described(:unusual, :beetle), described(:huge, :spider)],
+      [
+        plain(:ant), plain(:snail), described(:unusual, :beetle), described(:huge, :spider),
+        several(:ant), several(:beetle),
+      ],
       ["[friend] points at _.", "[hero] lets _ walk on [her] hand.", "[hero] puts _ on a leaf."],
     ),
     plot(
@@ -213,7 +299,7 @@ const playground = Scene {
       ["[friend] draws _ with chalk.", "[hero] colours in _.", "Everyone laughs at _."],
     ),
     plot(
-      [plain(:popcorn), plain(:chocolate)],
+      [plain(:popcorn), plain(:chocolate), several(:biscuit), several(:sweet)],
       [
         "A girl gives [hero] _.",
         "[hero] puts _ in [her] pocket.",
@@ -226,6 +312,16 @@ const playground = Scene {
       ["Someone drops _.", "[hero] picks up _.", "[friend] puts _ in a big bag."],
     ),
   ],
+  spare_plots: [
+    plot(
+      [several(:goose), several(:duck)],
+      ["[friend] hears _.", "[hero] watches _ fly by.", "[friend] waves at _."],
+    ),
+    plot(
+      [several(:feather), several(:coin), several(:key)],
+      ["[friend] hides _.", "[hero] finds _ by a fence.", "[hero] shows _ to everyone."],
+    ),
+  ],
   unique: [fixture(:sun, "[hero] points at _."), fixture(:head_teacher, "[hero] waves at _.")],
   usual: [fixture(:slide, "[hero] goes down _.")],
 }
@@ -234,7 +330,10 @@ const bedroom = Scene {
   setting: "It is evening. [hero] is upstairs in the _.",
   plots: [
     plot(
-      [plain(:teddy), plain(:unicorn), plain(:elephant), described(:old, :robot)],
+      [
+        plain(:teddy), plain(:unicorn), plain(:elephant), described(:old, :robot), several(:teddy),
+        several(:robot),
+      ],
       ["Grandma sends [hero] _.", "[hero] puts _ on [her] pillow.", "[hero] says goodnight to _."],
     ),
     plot(
@@ -257,6 +356,16 @@ const bedroom = Scene {
         "Oops! [hero] spills _ on [her] pyjamas.",
       ],
       takes_part: true,
+    ),
+  ],
+  spare_plots: [
+    plot(
+      [plain(:trousers), several(:sock), several(:scarf)],
+      ["Dad washes _ for [hero].", "[hero] folds _.", "[hero] puts _ in a drawer."],
+    ),
+    plot(
+      [several(:book), several(:crayon), several(:hat)],
+      ["[hero] trips over _.", "[hero] picks up _.", "[hero] puts _ on a shelf."],
     ),
   ],
   unique: [fixture(:moon, "[hero] looks up at _."), fixture(:door, "[hero] closes _.")],

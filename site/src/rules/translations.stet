@@ -16,6 +16,7 @@ pub table plural_translation(noun: Noun) -> Str? {
   :book         => "книжки"
   :bus          => "автобуси"
   :cake         => "торти"
+  :carrot       => "морквини"
   :cat          => "коти"
   :clock        => "годинники"
   :coin         => "монети"
@@ -26,13 +27,16 @@ pub table plural_translation(noun: Noun) -> Str? {
   :dog          => "собаки"
   :door         => "двері"
   :doughnut     => "пончики"
+  :duck         => "качки"
   :egg          => "яйця"
   :elephant     => "слони"
   :email        => "електронні листи"
   :envelope     => "конверти"
+  :feather      => "пір’їни"
   :fork         => "виделки"
   :frisbee      => "фрисбі"
   :glove        => "рукавички"
+  :goose        => "гуси"
   :hat          => "капелюхи"
   :head_teacher => "директорки"
   :horse        => "коні"
@@ -43,8 +47,10 @@ pub table plural_translation(noun: Noun) -> Str? {
   :letter       => "листи"
   :magnet       => "магніти"
   :moon         => "місяці"
+  :mouse        => "миші"
   :mp3_player   => "MP3-плеєри"
   :octopus      => "восьминоги"
+  :olive        => "оливки"
   :omelette     => "омлети"
   :orange       => "апельсини"
   :owl          => "сови"
@@ -58,13 +64,17 @@ pub table plural_translation(noun: Noun) -> Str? {
   :scarf        => "шарфи"
   :slide        => "гірки"
   :snail        => "равлики"
+  :sock         => "шкарпетки"
   :song         => "пісні"
   :spider       => "павуки"
   :spoon        => "ложки"
+  :strawberry   => "полуниці"
   :sun          => "сонця"
+  :sweet        => "цукерки"
   :taxi         => "таксі"
   :teacher      => "учителі"
   :teddy        => "плюшеві ведмедики"
+  :tomato       => "помідори"
   :tractor      => "трактори"
   :ufo          => "НЛО"
   :ukulele      => "укулеле"

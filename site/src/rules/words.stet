@@ -25,6 +25,7 @@ pub table Noun | word: Str      | kind: Kind   | sound: Sound | translation: Str
   biscuit      | "biscuit"      | :countable   | :b           | "печиво"                | "🍪"
   book         | "book"         | :countable   | :b           | "книжка"                | "📘"
   bus          | "bus"          | :countable   | :b           | "автобус"               | "🚌"
+  carrot       | "carrot"       | :countable   | :k           | "морквина"              | "🥕"
   cat          | "cat"          | :countable   | :k           | "кіт"                   | "🐈"
   clock        | "clock"        | :countable   | :k           | "годинник"              | "🕗"
   coin         | "coin"         | :countable   | :k           | "монета"                | "🪙"
@@ -35,13 +36,16 @@ pub table Noun | word: Str      | kind: Kind   | sound: Sound | translation: Str
   dog          | "dog"          | :countable   | :d           | "собака"                | "🐕"
   door         | "door"         | :countable   | :d           | "двері"                 | "🚪"
   doughnut     | "doughnut"     | :countable   | :d           | "пончик"                | "🍩"
+  duck         | "duck"         | :countable   | :d           | "качка"                 | "🦆"
   egg          | "egg"          | :countable   | :as_in_egg   | "яйце"                  | "🥚"
   elephant     | "elephant"     | :countable   | :as_in_egg   | "слон"                  | "🐘"
   email        | "email"        | :countable   | :as_in_eat   | "електронний лист"      | "📧"
   envelope     | "envelope"     | :countable   | :as_in_egg   | "конверт"               | "✉️"
+  feather      | "feather"      | :countable   | :f           | "пір’їна"               | "🪶"
   fork         | "fork"         | :countable   | :f           | "виделка"               | "🍴"
   frisbee      | "frisbee"      | :countable   | :f           | "фрисбі"                | "🥏"
   glove        | "glove"        | :countable   | :g           | "рукавичка"             | "🧤"
+  goose        | "goose"        | :countable   | :g           | "гуска"                 | "🪿"
   hat          | "hat"          | :countable   | :h           | "капелюх"               | "👒"
   head_teacher | "head teacher" | :countable   | :h           | "директорка"            | "👩‍💼"
   horse        | "horse"        | :countable   | :h           | "кінь"                  | "🐎"
@@ -51,8 +55,10 @@ pub table Noun | word: Str      | kind: Kind   | sound: Sound | translation: Str
   lamp         | "lamp"         | :countable   | :l           | "лампа"                 | "💡"
   letter       | "letter"       | :countable   | :l           | "лист"                  | "📨"
   magnet       | "magnet"       | :countable   | :m           | "магніт"                | "🧲"
+  mouse        | "mouse"        | :countable   | :m           | "миша"                  | "🐁"
   mp3_player   | "MP3 player"   | :countable   | :as_in_egg   | "MP3-плеєр"             | "🎧"
   octopus      | "octopus"      | :countable   | :as_in_on    | "восьминіг"             | "🐙"
+  olive        | "olive"        | :countable   | :as_in_on    | "оливка"                | "🫒"
   omelette     | "omelette"     | :countable   | :as_in_on    | "омлет"                 | "🍳"
   orange       | "orange"       | :countable   | :as_in_on    | "апельсин"              | "🍊"
   owl          | "owl"          | :countable   | :as_in_owl   | "сова"                  | "🦉"
@@ -66,12 +72,16 @@ pub table Noun | word: Str      | kind: Kind   | sound: Sound | translation: Str
   scarf        | "scarf"        | :countable   | :s           | "шарф"                  | "🧣"
   slide        | "slide"        | :countable   | :s           | "гірка"                 | "🛝"
   snail        | "snail"        | :countable   | :s           | "равлик"                | "🐌"
+  sock         | "sock"         | :countable   | :s           | "шкарпетка"             | "🧦"
   song         | "song"         | :countable   | :s           | "пісня"                 | "🎤"
   spider       | "spider"       | :countable   | :s           | "павук"                 | "🕷️"
   spoon        | "spoon"        | :countable   | :s           | "ложка"                 | "🥄"
+  strawberry   | "strawberry"   | :countable   | :s           | "полуниця"              | "🍓"
+  sweet        | "sweet"        | :countable   | :s           | "цукерка"               | "🍬"
   taxi         | "taxi"         | :countable   | :t           | "таксі"                 | "🚕"
   teacher      | "teacher"      | :countable   | :t           | "учитель"               | "👨‍🏫"
   teddy        | "teddy"        | :countable   | :t           | "плюшевий ведмедик"     | "🧸"
+  tomato       | "tomato"       | :countable   | :t           | "помідор"               | "🍅"
   tractor      | "tractor"      | :countable   | :t           | "трактор"               | "🚜"
   ufo          | "UFO"          | :countable   | :y           | "НЛО"                   | "🛸"
   ukulele      | "ukulele"      | :countable   | :y           | "укулеле"               | "🎸"
@@ -112,6 +122,9 @@ pub table Noun | word: Str      | kind: Kind   | sound: Sound | translation: Str
   // There's one of each, wherever you are.
   moon         | "moon"         | :unique      | :m           | "місяць"                | "🌙"
   sun          | "sun"          | :unique      | :s           | "сонце"                 | "☀️"
+  // These are never singular, or counted by a number.
+  scissors     | "scissors"     | :plural      | :s           | "ножиці"                | "✂️"
+  trousers     | "trousers"     | :plural      | :t           | "штани"                 | "👖"
 }
 
 pub table Adjective | word: Str     | sound: Sound | translation: Str {
@@ -143,8 +156,14 @@ pub fn Noun.plural(self) -> Text {
   word = @word
   if @kind == :plural { return word }
   if self == :scarf { return "scarves" }
-  if self is :dictionary | :teddy { return "{word[..word.size - 1]}ies" }
-  if word.ends_with("s") or word.ends_with("ch") { "{word}es" } else { "{word}s" }
+  if self == :goose { return "geese" }
+  if self == :mouse { return "mice" }
+  if self is :dictionary | :strawberry | :teddy { return "{word[..word.size - 1]}ies" }
+  if word.ends_with("s") or word.ends_with("ch") or self == :tomato {
+    "{word}es"
+  } else {
+    "{word}s"
+  }
 }
 
 table can_be_called(thing: Noun, name: Noun) -> Bool {

@@ -23,4 +23,8 @@ test "plurals are spelled properly" {
   nouns: List<Noun> = [:key, :bus, :atlas, :teddy, :dictionary, :scarf, :x_ray, :head_teacher]
   expect nouns.map(noun => noun.plural()).join(", ")
     == "keys, buses, atlases, teddies, dictionaries, scarves, X-rays, head teachers"
+
+  odd: List<Noun> = [:goose, :mouse, :strawberry, :tomato, :avocado, :scissors]
+  expect odd.map(noun => noun.plural()).join(", ")
+    == "geese, mice, strawberries, tomatoes, avocados, scissors"
 }

@@ -36,7 +36,9 @@ pub view Opening(
 // Pictures of what the reader has in mind on reaching the gap.
 fn sketch(puzzle: Puzzle) -> Text {
   // A known plural is several, even if one of them has been picked out since.
-  if puzzle.kind() == :plural and puzzle.standing() != :new { return puzzle.noun().picture.repeat(3) }
+  if puzzle.kind() == :plural and puzzle.standing() != :new {
+    return puzzle.noun().picture.repeat(3)
+  }
 
   latest = puzzle.opening.last_where(line => line.topic.noun() is not none)
   if latest is some(line) and line.topic.noun() is some(noun) {

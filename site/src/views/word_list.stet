@@ -7,7 +7,15 @@ import ../rules/words { Adjective, Kind, Noun, Phrase }
 import ../wording { both }
 import ./say { Say }
 
-data Entry { word: Text, ukrainian: Text, kind: Text, sound: Text, example: Text, plural: Text = "" }
+data Entry {
+  word: Text,
+  ukrainian: Text,
+  kind: Text,
+  sound: Text,
+  example: Text,
+  plural: Text = "",
+}
+
 Entry is fields.Fields
 
 table describe(kind: Kind) -> Str {
