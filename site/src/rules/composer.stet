@@ -46,7 +46,7 @@ fn is_stuff_in_plural(phrase: Phrase) -> Bool {
 }
 
 // What a story gives extra practice in.
-pub type Focus = anything | nouns | situations | sounds
+pub type Focus = anything | nouns | plurals | situations | sounds
 pub Focus is Json
 
 // How much of a plot is told, and how its thing comes in.
@@ -87,6 +87,7 @@ fn outline(edit rng: Rng, focus: Focus, has_plurals: Bool) -> List<(Wish, Tellin
 
   extra: (Wish, Telling) = match focus {
     :nouns => (:stuff, :first_only)
+    :plurals => (:plural, if rng.chance(0.5) { :first_only } else { :after_lead_in })
     :sounds => (:misleading_spelling, :first_only)
     :situations => (:any_thing, :after_lead_in)
     :anything => if rng.chance(0.5) {
@@ -192,9 +193,8 @@ fn tell_plots(
       planned
     }
 
-    if telling is :first_only | :both_sentences and not usually_has(place, thing.noun) {
-      has_something_new = true
-    }
+    is_new = telling is :first_only | :both_sentences and not usually_has(place, thing.noun)
+    if is_new and wish != :plural { has_something_new = true }
 
     threads.push(tell(cast, plot, thing, stand_in, telling))
   }

@@ -136,3 +136,17 @@ test "at least thirty nouns have a plural gap, including those with no -s and no
   expect words.size >= 30
   for word in ["mice", "geese", "scissors", "trousers"] { expect words.has(word) }
 }
+
+test "practice in plurals adds a second plural, and no more stuff" (
+  place: Place,
+  focus: Focus,
+  seed: Int,
+) {
+  story = puzzles(place, focus, seed)
+  plurals = Set.of(story.filter(puzzle => puzzle.kind() == :plural).map(puzzle => puzzle.noun()))
+  expect plurals.size == if focus == :plurals { 2 } else { 1 }
+
+  // A fixture may be stuff too, and has no stand-in.
+  stuff = story.filter(puzzle => puzzle.kind().can_be_stuff() and puzzle.gap.stand_in is not none)
+  if focus == :plurals { expect Set.of(stuff.map(puzzle => puzzle.noun())).size <= 1 }
+}

@@ -267,6 +267,7 @@ pub fn Drill.reply(edit self, reply: Bool) {
       @causes.count(cause) == (old @causes).count(cause) + Int(cause == found)
     }
       and @focus == match found {
+        :noun if question(@puzzle(), choice) == :is_it_plural => Focus.plurals
         :noun => Focus.nouns
         :situation => Focus.situations
         :slip => old @focus
@@ -279,7 +280,10 @@ pub fn Drill.reply(edit self, reply: Bool) {
   cause = diagnose(@puzzle(), choice, reply)
   @causes.add(cause)
   @phase = :explained(choice, reply)
-  if cause == :noun { @focus = :nouns }
+  if cause == :noun {
+    @focus = if question(@puzzle(), choice) == :is_it_plural { :plurals } else { :nouns }
+  }
+
   if cause == :situation { @focus = :situations }
 }
 

@@ -1,4 +1,5 @@
 import random
+import ./grammar { Reason }
 import ./samples { both_sides, drops }
 import ./scores { Tally }
 import ./words { Noun }
@@ -226,4 +227,23 @@ test "however far behind she gets, no pair waits twice" {
   pairs = drill.deck.cards.map(card => both_sides(card.contrast))
   expect Set.of(pairs).size == pairs.size
   expect pairs.size + drill.deck.learned < misses_in_stories
+}
+
+test "a wrong reply about a plural, or about one of several, asks for practice in plurals" {
+  (reason, choice, reply, focus) = each(
+    (Reason.new_plural, Article.an, false, Focus.plurals),
+    (Reason.one_of_several, Article.nothing, true, Focus.plurals),
+    (Reason.new_thing, Article.nothing, false, Focus.nouns),
+    (Reason.known_plural, Article.a, true, Focus.situations),
+    (Reason.new_plural, Article.an, true, Focus.anything),
+  )
+  var drill = Drill()
+  while drill.puzzle().reason() != reason or drill.phase != :choosing {
+    drill.choose(drill.puzzle().best_answer())
+    drill.go_on(drill.gaps_answered())
+  }
+
+  drill.choose(choice)
+  drill.reply(reply)
+  expect drill.focus == focus
 }

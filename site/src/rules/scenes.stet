@@ -13,7 +13,7 @@ pub data Plot { things: List<Phrase>, lead_in: Text, first: Text, second: Text, 
 // A sentence about something that's in the place from the start.
 pub data Fixture { noun: Noun, lead_in: Text, sentence: Text }
 
-// `spare_plots` have only plurals, so there's always a plot left for those.
+// `spare_plots` have only plurals, and a story can want two, so each scene has two of these.
 pub data Scene {
   setting: Text,
   plots: List<Plot>,
