@@ -185,3 +185,12 @@ test "a revisit is in sight even if it begins with the very gap that she has jus
   wait(1s)
   expect_gap_in_sight(tab)
 }
+
+test "each word in Try it fits its button" {
+  tab = open_tab("/")
+  tab.click("Try it")
+  for width in [320, 360, 897] {
+    tab.resize(width, 640)
+    expect not tab.overflows_horizontally(css("html, .nouns button"))
+  }
+}

@@ -1,4 +1,6 @@
 import test_tabs { BrowserTab, css, open_tab, role }
+import ./every_story { expect_reader_agrees }
+import ./rules/experiment { experiment, starts_for, words_to_try }
 
 with test_tabs
 
@@ -41,4 +43,56 @@ test "one of three cakes is a cake, though nothing is right too" {
   expect after(tab, "Olia sees three cakes.") == "Olia takes a photo of a cake."
   expect tab.texts(css(".also")) == ["Both are right here: a / nothing"]
   expect after(tab, "Olia is in the street.") == "Olia takes a photo of – cake."
+}
+
+fn try_word(word: Str) -> BrowserTab {
+  tab = open_tab("/")
+  tab.click("Try it")
+  tab.click(word)
+  tab
+}
+
+test "apples are the apples after some or three, and not after one" {
+  tab = try_word("apples")
+  expect after(tab, "Olia sees an apple.") == "Olia takes a photo of – apples."
+  expect tab.texts(css(".sketch")) == ["🍎"]
+  expect after(tab, "Olia sees three apples.") == "Olia takes a photo of the apples."
+  expect after(tab, "Olia sees some apples.") == "Olia takes a photo of the apples."
+  expect tab.texts(css(".sketch")) == ["🍎🍎🍎"]
+
+  tab.click("apple")
+  expect tab.texts(css(".opening li"))
+    == ["Olia sees some apples.", "Olia takes a photo of an apple."]
+  expect tab.texts(css(".result p .english"))
+    == ["It’s one of several, and we don’t know which: “a” or “an”."]
+}
+
+test "windows have no article in the street, and are the windows in the kitchen, or just windows" {
+  tab = try_word("windows")
+  expect after(tab, "Olia is in the street.") == "Olia takes a photo of – windows."
+  expect tab.count(css(".also")) == 0
+  expect after(tab, "Olia is in the kitchen.") == "Olia takes a photo of the windows."
+  expect tab.texts(css(".also")) == ["Both are right here: the / nothing"]
+}
+
+test "scissors are never one or three, even on switching to them from such an opening" {
+  tab = try_word("apple")
+  _ = after(tab, each("Olia sees an apple.", "Olia sees three apples."))
+  tab.click("scissors")
+  expect tab.texts(css(".opening li"))
+    == ["Olia sees some scissors.", "Olia takes a photo of the scissors."]
+  expect tab.texts(css(".starts button")) == [
+    "Olia is in the street.",
+    "Olia is in the kitchen.",
+    "Olia sees a dog.",
+    "Olia sees some scissors.",
+  ]
+
+  tab.click("clock")
+  expect tab.texts(css(".opening li"))[0] == "Olia sees a clock."
+}
+
+test "the reader accepts the same articles as the page, for every word after every opening" {
+  word = each(words_to_try)
+  for start in starts_for(word) { expect_reader_agrees(experiment(word, start)) }
 }

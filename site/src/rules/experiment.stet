@@ -3,13 +3,30 @@ import ./grammar { Puzzle }
 import ./story { Frame, Gap, Line, Topic }
 import ./words { Noun, Phrase }
 
-pub const nouns_to_try: List<Noun> = [:apple, :uniform, :clock, :window, :sun, :money, :milk, :cake]
+pub const words_to_try: List<Phrase> = [
+  Phrase { noun: :apple },
+  Phrase { noun: :apple, in_plural: true },
+  Phrase { noun: :uniform },
+  Phrase { noun: :clock },
+  Phrase { noun: :window },
+  Phrase { noun: :window, in_plural: true },
+  Phrase { noun: :scissors },
+  Phrase { noun: :sun },
+  Phrase { noun: :money },
+  Phrase { noun: :milk },
+  Phrase { noun: :cake },
+]
 
-pub type Start = street | kitchen | one | another | three
+pub type Start = street | kitchen | one | another | three | several
 
-// There can't be three of something that isn't counted.
-pub fn starts_for(noun: Noun) -> List<Start> {
-  Start.all.filter(start => start != :three or noun.kind.can_be_counted())
+// There can't be three of something that isn't counted, or one of something that's always plural.
+pub fn starts_for(word: Phrase) -> List<Start> {
+  Start.all.filter(start => match start {
+    :street | :kitchen | :another => true
+    :one => word.noun.kind != :plural
+    :three => word.noun.kind.can_be_counted()
+    :several => word.is_plural() or word.noun == :apple
+  })
 }
 
 fn frame(words: Str) -> Frame { Frame { before: "{words} ", after: "." } }
@@ -25,17 +42,13 @@ pub fn Start.line(self, noun: Noun) -> Line {
     :one => (lead_in(noun), :one(Phrase { noun }))
     :another => (frame("Olia sees"), :one(Phrase { noun: :dog }))
     :three => (lead_in(noun), :three(noun))
+    :several => (lead_in(noun), :one(Phrase { noun, in_plural: true }))
   }
 
   Line { frame: words, topic }
 }
 
-pub fn experiment(noun: Noun, start: Start) -> Puzzle {
-  gap = Gap {
-    frame: frame("Olia takes a photo of"),
-    phrase: Phrase { noun },
-    lead_in: lead_in(noun),
-  }
-
-  Puzzle { opening: [start.line(noun)], gap }
+pub fn experiment(word: Phrase, start: Start) -> Puzzle {
+  gap = Gap { frame: frame("Olia takes a photo of"), phrase: word, lead_in: lead_in(word.noun) }
+  Puzzle { opening: [start.line(word.noun)], gap }
 }

@@ -24,7 +24,7 @@
   justify-items: center;
   gap: 0;
   padding-inline: 0;
-  font-size: 0.9rem;
+  font-size: min(0.9rem, 4vw);
 }
 
 .emoji {
@@ -63,7 +63,7 @@
   }
 
   .nouns {
-    grid-template-columns: repeat(8, minmax(0, 1fr));
+    grid-template-columns: repeat(11, minmax(0, 1fr));
   }
 
   .starts {

@@ -1,18 +1,22 @@
 // Lets her change the opening herself, and watch the article follow.
-import ../rules/experiment { Start, experiment, nouns_to_try, starts_for }
-import ../rules/words { Noun }
+import ../rules/experiment { Start, experiment, starts_for, words_to_try }
+import ../rules/words { Phrase }
 import ../wording { both, why }
+import ./emoji { Emoji }
 import ./opening { Opening }
 import ./say { Say }
 
 pub view TryIt() {
-  var noun = Noun.clock
+  var word = Phrase { noun: :clock }
   var start = Start.street
-  live puzzle = experiment(@noun, @start)
+  live puzzle = experiment(@word, @start)
 
-  fn pick(picked: Noun) {
-    @noun = picked
-    if not starts_for(picked).has(@start) { @start = :one }
+  fn pick(picked: Phrase) {
+    @word = picked
+    starts = starts_for(picked)
+    if not starts.has(@start) {
+      @start = if starts.has(:one) { :one } else { :several }
+    }
   }
 
   <section class="panel try-it">
@@ -20,21 +24,21 @@ pub view TryIt() {
       <Say wording={both("Pick a word, and change the opening", "Вибери слово і зміни початок")}/>
     </h2>
     <div class="nouns">
-      for choice in nouns_to_try {
+      for choice in words_to_try key choice.word() {
         <button
           class="plain option"
-          aria-label={choice.word}
-          aria-pressed={choice == @noun}
+          aria-label={choice.word()}
+          aria-pressed={choice == @word}
           on.click={pick(choice)}
         >
-          <span class="emoji">{choice.picture}</span>
-          {choice.word}
+          <span class="emoji"><Emoji phrase={choice}/></span>
+          {choice.word()}
         </button>
       }
     </div>
     <div class="result" aria-live="polite">
       <Opening
-        key={(@noun, @start)}
+        key={(@word, @start)}
         title={both("Watch the article", "Стеж за артиклем")}
         puzzle={@puzzle}
         written={@puzzle.best_answer()}
@@ -42,9 +46,9 @@ pub view TryIt() {
       <p><Say wording={why(@puzzle)}/></p>
     </div>
     <div class="starts">
-      for choice in starts_for(@noun) {
+      for choice in starts_for(@word) {
         <button class="plain option" aria-pressed={choice == @start} on.click={@start = choice}>
-          {choice.line(@noun).text()}
+          {choice.line(@word.noun).text()}
         </button>
       }
     </div>
