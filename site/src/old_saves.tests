@@ -2,7 +2,7 @@
 import json
 import test_tabs { css }
 import ./every_story { expect_reader_agrees }
-import ./pupil { coach_says, open_saved }
+import ./pupil { coach_says, open_saved, play_until }
 import ./rules/drill { Drill }
 
 const saves = embed "old_saves/"
@@ -71,4 +71,12 @@ test "an old save that's explaining a miss still gives the cause that was counte
     (replied_no, "It was the noun."),
   )
   expect coach_says(open_saved(saved.utf8_lossy()))[0] == finding
+}
+
+test "an old save's story goes on with no plural, and the next story has one" {
+  var drill = json.decode<Drill>(each_save())
+  place = copy drill.reading.place
+  drill.reply(true)
+  drill = play_until(drill, it => it.puzzle().kind() == :plural)
+  expect drill.reading.place == place.next()
 }
