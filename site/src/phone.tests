@@ -2,6 +2,7 @@
 import json
 import random { Rng }
 import test_tabs { BrowserTab, css, open_tab, wait }
+import ./picture/props { props }
 import ./pupil { open_at, play_until, story }
 import ./rules/drill { Drill }
 import ./rules/words { Noun, Phrase }
@@ -192,5 +193,47 @@ test "each word in Try it fits its button" {
   for width in [320, 360, 897] {
     tab.resize(width, 640)
     expect not tab.overflows_horizontally(css("html, .nouns button"))
+  }
+}
+
+// A finished story for each name that the picture's row can end with, when it has four things or
+// five.
+fn fullest_pictures() -> List<Drill> {
+  var found = Map<(Text, Int), Drill>(), drill = Drill()
+  for seed in 0..20_000 {
+    drill.choose(drill.puzzle().best_answer())
+    drill.go_on(seed)
+    :story_over(choice) = drill.phase else continue
+    lines = drill.puzzle().opening + [drill.puzzle().gap.filled(choice)]
+    last = props(drill.reading.place, lines).last() else panic("the picture is empty")
+    if last.count > 1 and last.spot.x > 500 { found[(last.name(), last.spot.x)] = drill }
+  }
+
+  expect found.any((key, _) => key.0 == "strawberries")
+  found.values()
+}
+
+test "everything in the picture is inside its frame, and no tag covers another" {
+  set_time_limit(5m)
+  tab = open_tab("/")
+  tab.resize(360, 640)
+  for drill in fullest_pictures() {
+    tab.store(:local, "drill", json.encode(drill))
+    wait(1s)
+    frame = tab.bounding_box(css("svg.picture"))
+    for box in tab.bounding_boxes(css("svg.picture .thing")) {
+      expect box.x >= frame.x and box.x + box.width <= frame.x + frame.width
+      expect box.y >= frame.y and box.y + box.height <= frame.y + frame.height
+    }
+
+    tags = tab.bounding_boxes(css("svg.picture .tag"))
+    for i, tag in tags {
+      expect tags[..i].all(other => {
+        other.x + other.width <= tag.x
+          or tag.x + tag.width <= other.x
+          or other.y + other.height <= tag.y
+          or tag.y + tag.height <= other.y
+      })
+    }
   }
 }
