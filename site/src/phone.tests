@@ -49,7 +49,7 @@ test "on the first screen, apple and its translation each have one line" {
 }
 
 test "the longest words are whole on a small phone, with the gap and its buttons in sight" {
-  phrase = each("X-ray", "one-pound coin", "interesting poem")
+  phrase = each("X-ray", "one-pound coin", "interesting poem", "strawberries", "teddies")
   tab = open_at(play_until(Drill(), drill => drill.puzzle().gap.phrase.text() == phrase))
   tab.resize(360, 640)
   tab.reload()
@@ -216,10 +216,11 @@ fn fullest_pictures() -> List<Drill> {
 test "everything in the picture is inside its frame, and no tag covers another" {
   set_time_limit(5m)
   tab = open_tab("/")
-  tab.resize(360, 640)
+  tab.resize(320, 640)
   for drill in fullest_pictures() {
     tab.store(:local, "drill", json.encode(drill))
     wait(1s)
+    expect not tab.overflows_horizontally(css("html, .story-end"))
     frame = tab.bounding_box(css("svg.picture"))
     for box in tab.bounding_boxes(css("svg.picture .thing")) {
       expect box.x >= frame.x and box.x + box.width <= frame.x + frame.width
