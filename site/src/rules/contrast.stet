@@ -43,6 +43,12 @@ pub proof fn a_pair_is_the_same_from_either_side(pair: Contrast, other: Contrast
   claim pair.reads_like(other) == pair.reads_like(other.reversed())
 }
 
+pub proof fn apples_are_not_an_apple(pair: Contrast, other: Contrast) {
+  require pair.told.gap.phrase.is_plural() and not other.told.gap.phrase.is_plural()
+
+  claim not pair.reads_like(other) and not other.reads_like(pair)
+}
+
 // Leaves out the lines that have no bearing on the gap.
 fn excerpt(puzzle: Puzzle) -> Puzzle {
   claim result.gap == puzzle.gap and result.standing() == puzzle.standing()
