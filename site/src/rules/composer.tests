@@ -23,7 +23,10 @@ test "every story has something new, mentioned, unique and uncountable, and a pl
 ) {
   whole = puzzles(place, focus, seed)
   story = whole.filter(puzzle => puzzle.kind() != :plural)
-  expect 5 <= story.size <= 8 and story.size < whole.size <= 10
+
+  // The extra practice is one of these five to eight gaps, even when it's a plural.
+  without_plural = story.size + Int(focus == :plurals)
+  expect 5 <= without_plural <= 8 and without_plural < whole.size <= 10
   expect whole[0].opening[0].topic == :place(place)
   expect story.any(puzzle => puzzle.standing() == :new)
   expect story.any(puzzle => puzzle.standing() == :mentioned)
