@@ -8,6 +8,7 @@ import ./deck { Deck }
 import ./grammar { Puzzle }
 import ./marking { Cause, correction, diagnose, question, verdict }
 import ./phase { Phase }
+import ./places { Place }
 import ./reading { Reading }
 import ./revisit { Revisit }
 import ./scores { Causes, Scores }
@@ -19,7 +20,8 @@ const usual_revisits_between_stories = 3
 pub type Drill {
   pub readonly day: Size = 1,
   pub readonly reading: Reading,
-  // While there's a revisit, it's what is on the page, and `reading` is the story that just ended.
+  // While there's a revisit, it's what is on the page, and `reading` is the story that she just
+  // left.
   pub readonly revisit: Revisit? = none,
   pub readonly revisits_since_story: Int = 0,
   // How many of those revisits were of new misses.
@@ -30,6 +32,8 @@ pub type Drill {
   pub readonly causes: Causes = Causes {},
   // What tripped her last, which the next story has more of.
   pub readonly focus: Focus = :anything,
+  // Where she has asked for the next story to be, while a question or a break comes before it.
+  pub readonly chosen_place: Place? = none,
 }
   claim if @revisit is some(revisit) {
     @phase.fits(revisit.puzzle()) and @phase is not :story_over(_)
@@ -37,6 +41,28 @@ pub type Drill {
     @phase.fits(@reading.puzzle)
   }
   claim every pub method { @keeps_progress_of(old self) }
+  claim every pub method except [choose_place] {
+    if old @chosen_place is some(place) {
+      @heads_for(place, old self)
+    } else {
+      @chosen_place is none
+    }
+  }
+
+// She's at the first gap of a story in that place, or else it's still to come and her last story
+// has gone no further. Either way it's the same day, with the same child.
+pub spec fn Drill.heads_for(self, place: Place, before: Drill) -> Bool {
+  @day == before.day
+    and @reading.cast.hero == before.reading.cast.hero
+    and if @chosen_place is none {
+      @reading.place == place
+        and @reading.verdicts.is_empty()
+        and @revisit is none
+        and @phase == :choosing
+    } else {
+      @chosen_place == place and @reading == before.reading
+    }
+}
 
 // No count has gone down, and a pair has left the deck only by being learned.
 pub spec fn Drill.keeps_progress_of(self, before: Drill) -> Bool {
@@ -300,7 +326,7 @@ pub fn Drill.go_on(edit self, seed: Int) {
 
   // However many are waiting, no story begins while a new miss is due, and new misses never keep
   // the older pairs out of a break.
-  claim if @reading.place != old @reading.place {
+  claim if @has_new_story(old self) {
     every card in @deck.cards {
       card.due > @gaps_answered()
         or not card.is_new_miss
@@ -312,28 +338,80 @@ pub fn Drill.go_on(edit self, seed: Int) {
   claim @causes == old @causes
   claim match (old @phase, old @revisit) {
     (:choosing | :questioned(_), _) => true
-    (:marked(choice) | :explained(choice, _), none) => @follows_gap(old self, choice)
+    (:marked(choice) | :explained(choice, _), none) if old @chosen_place is none =>
+      @follows_gap(old self, choice)
     (:marked(choice), some(revisit)) if not revisit.is_second_half() => self == Drill {
       ..old self,
       phase: :choosing,
       revisit: Revisit { ..revisit, first_answer: correction(revisit.puzzle(), choice) },
     }
-    (:story_over(_), _) => @follows_break(old self, 0, 0, seed)
+    (_, none) => @follows_break(old self, 0, 0, seed)
     else => @follows_break(old self, old @revisits_since_story, old @new_misses_since_story, seed)
   }
 
   match copy @phase {
     :choosing | :questioned(_) => {}
-    :marked(choice) | :explained(choice, _) if @revisit is none => @leave_gap(choice)
+    :marked(choice) | :explained(choice, _) if @revisit is none => if @chosen_place is none {
+      @leave_gap(choice)
+    } else {
+      @leave_story(seed)
+    }
     // A miss ends a revisit, since its explanation has shown both answers.
     :explained(_, _) => @begin_next(seed)
     :marked(choice) => @leave_half(choice, seed)
-    :story_over(_) => {
-      @revisits_since_story = 0
-      @new_misses_since_story = 0
-      @begin_next(seed)
+    :story_over(_) => @leave_story(seed)
+  }
+}
+
+// Leaves her story for a new one in this place. A question that she has yet to reply to comes
+// first, and so do the pairs that a break brings back.
+pub fn Drill.choose_place(edit self, place: Place, seed: Int) {
+  claim @heads_for(place, old self)
+  claim @scores == old @scores and @causes == old @causes and @deck == old @deck
+
+  // It's no way round a question, or round either side of a revisit.
+  spec must_answer =
+    old @phase is :questioned(_) or old @phase == :choosing and old @revisit is not none
+  claim if must_answer { self == Drill { ..old self, chosen_place: place } }
+
+  // Nor round a pair that's due. An older one waits only if this break has had one already.
+  spec is_same_break =
+    old @revisit is not none or old @phase == :choosing and old @reading.verdicts.is_empty()
+  claim if @chosen_place is none {
+    every card in @deck.cards {
+      card.due > @gaps_answered()
+        or not card.is_new_miss
+          and is_same_break
+          and old @revisits_since_story > old @new_misses_since_story
     }
   }
+
+  // Nothing else keeps her from the new story.
+  spec asked = Drill { ..old self, chosen_place: place }
+  claim if must_answer {
+    true
+  } else if old @phase is :marked(choice)
+      and old @revisit is some(revisit)
+      and not revisit.is_second_half() {
+    self == Drill {
+      ..asked,
+      phase: :choosing,
+      revisit: Revisit { ..revisit, first_answer: correction(revisit.puzzle(), choice) },
+    }
+  } else if is_same_break {
+    @follows_break(asked, old @revisits_since_story, old @new_misses_since_story, seed)
+  } else {
+    @follows_break(asked, 0, 0, seed)
+  }
+
+  @chosen_place = place
+  if @phase == :choosing and @revisit is none { @leave_story(seed) } else { @go_on(seed) }
+}
+
+// A new story may be in the same place as the last.
+spec fn Drill.has_new_story(self, before: Drill) -> Bool {
+  @reading.place != before.reading.place
+    or @reading != before.reading and @reading.verdicts.is_empty()
 }
 
 // After a story's gap, the story goes on with her answer in it, corrected if need be, or it ends.
@@ -348,7 +426,8 @@ spec fn Drill.follows_gap(self, before: Drill, choice: Article) -> Bool {
 
 // After a story or a revisit, the earliest new miss that's due comes back from its first side. Or
 // else the older pair that has been due longest does, if this break has had fewer than three pairs
-// or no older one. Or else the next story begins, with her focus in it.
+// or no older one. Or else the next story begins, with her focus in it. It's where she chose, if
+// she did, and otherwise in the next place, which after Evening is in a new day.
 spec fn Drill.follows_break(
   self,
   before: Drill,
@@ -359,6 +438,7 @@ spec fn Drill.follows_break(
   due = before.deck.cards.filter(card => card.due <= before.gaps_answered())
   is_new_miss_due = due.any(card => card.is_new_miss)
   has_room = pairs_had < 3 or pairs_had - new_misses_had <= 0
+  place = before.chosen_place else before.reading.place.next()
   @phase == :choosing and match @revisit {
     some(revisit) => (is_new_miss_due or has_room)
       and @revisits_since_story == pairs_had + 1
@@ -370,10 +450,17 @@ spec fn Drill.follows_break(
           and due.all(other => other.is_new_miss != is_new_miss_due or card.due <= other.due)
       })
       and (@reading, @focus, @day) == (before.reading, before.focus, before.day)
+      and @chosen_place == before.chosen_place
     none => not is_new_miss_due
       and (due.is_empty() or not has_room)
-      and @reading == Reading(before.reading.place.next(), @reading.cast, before.focus, seed)
+      and @reading == Reading(place, @reading.cast, before.focus, seed)
       and @focus == :anything
+      and @chosen_place is none
+      and if before.chosen_place is none and before.reading.place == :bedroom {
+        @day == before.day + 1
+      } else {
+        (@day, @reading.cast.hero) == (before.day, before.reading.cast.hero)
+      }
   }
 }
 
@@ -386,6 +473,16 @@ fn Drill.leave_gap(edit self, choice: Article) {
     @reading.move_on(choice)
     @phase = :choosing
   }
+}
+
+// If she has answered nothing in this story, it's still the break that came before it.
+fn Drill.leave_story(edit self, seed: Int) {
+  if @phase != :choosing or not @is_at_a_beginning() {
+    @revisits_since_story = 0
+    @new_misses_since_story = 0
+  }
+
+  @begin_next(seed)
 }
 
 fn Drill.leave_half(edit self, choice: Article, seed: Int) {
@@ -413,16 +510,21 @@ fn Drill.begin_next(edit self, seed: Int) {
   }
 }
 
-// A day goes through the places in order, and has one hero.
+// A day goes through the places in order, unless she chooses one, and has one hero.
 fn Drill.begin_story(edit self, seed: Int) {
   proved require @phase == :choosing
 
-  place = @reading.place.next()
-  if place == :kitchen { @day += 1 }
-  hero = Hero.all[(@day - 1).floor_mod(Hero.all.size)]
+  place = @chosen_place else @reading.place.next()
+  var hero = @reading.cast.hero
+  if place == :kitchen and @chosen_place is none {
+    @day += 1
+    hero = Hero.all[(@day - 1).floor_mod(Hero.all.size)]
+  }
+
   friend = Friend.all[seed.floor_mod(Friend.all.size)]
   @reading = Reading(place, Cast { hero, friend }, @focus, seed)
   @focus = :anything
+  @chosen_place = none
 }
 
 // A whole revisit passes its pair just if she misses neither side. The wrong one of "a" and "an"

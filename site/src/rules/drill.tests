@@ -17,7 +17,7 @@ test "a day goes through the six places, and the next has a new hero" {
   var drill = Drill(), visited = List<Text>()
   for _ in 0..7 {
     finish_story(edit drill)
-    visited.push("{drill.day} {drill.reading.cast.hero.word} {drill.reading.place.word}")
+    visited.push(whereabouts(drill))
     drill.go_on(1)
   }
 
@@ -145,19 +145,23 @@ test "however many are waiting, a miss in a story comes back at one of the next 
   }
 }
 
-type Step = choose(Article) | reply(Bool) | go_on(Int)
+type Step = choose(Article) | reply(Bool) | go_on(Int) | choose_place(Place, Int)
+
+fn Step.apply(self, edit drill: Drill) {
+  match self {
+    :choose(choice) => drill.choose(choice)
+    :reply(reply) => drill.reply(reply)
+    :go_on(seed) => drill.go_on(seed)
+    :choose_place(place, seed) => drill.choose_place(place, seed)
+  }
+}
 
 test "whatever she did before, every contrast that she was shown comes back, and can be learned" (
   steps: List<Step>,
 ) {
   var drill = Drill(), shown = List<Contrast>()
   for step in steps {
-    match step {
-      :choose(choice) => drill.choose(choice)
-      :reply(reply) => drill.reply(reply)
-      :go_on(seed) => drill.go_on(seed)
-    }
-
+    step.apply(edit drill)
     if drill.phase is :questioned(_) and drill.revisit is none { shown.push(drill.contrast()) }
   }
 
@@ -246,4 +250,99 @@ test "a wrong reply about a plural, or about one of several, asks for practice i
   drill.choose(choice)
   drill.reply(reply)
   expect drill.focus == focus
+}
+
+fn whereabouts(drill: Drill) -> Text {
+  "{drill.day} {drill.reading.cast.hero.word} {drill.reading.place.word}"
+}
+
+test "from any place she can choose any, and the day carries on from there" {
+  (from, to) = (each(Place.all), each(Place.all))
+  var drill = Drill()
+  while drill.day == 1 or drill.reading.place != from { answer_rightly(edit drill) }
+  drill.choose_place(to, 6)
+  expect (drill.day, drill.revisit) == (2, none)
+  expect drill.reading == Reading(to, Cast { hero: :taras, friend: :grace }, :anything, 6)
+
+  finish_story(edit drill)
+  drill.go_on(1)
+  expect whereabouts(drill)
+    == if to == :bedroom { "3 Marta kitchen" } else { "2 Taras {to.next().word}" }
+}
+
+test "a place that she chooses during a question waits for her reply and the different opening" {
+  var drill = Drill()
+  drill.choose(:the)
+  drill.choose_place(:canteen, 1)
+  drill.go_on(1)
+  expect drill.phase == :questioned(:the)
+
+  drill.reply(true)
+  expect drill.phase == :explained(:the, true) and drill.causes == Causes { situation: 1 }
+  drill.go_on(2)
+  expect drill.reading == Reading(:canteen, Cast { hero: :olia, friend: :grace }, :situations, 2)
+  expect drill.deck.cards.size == 1
+}
+
+test "pairs that are due come back before the place that she chose last" {
+  var drill = with_older_pairs_due()
+  missed = drill.contrast()
+  miss(edit drill)
+  for _ in 0..4 { answer_rightly(edit drill) }
+  drill.choose_place(:canteen, 1)
+  drill.choose_place(:kitchen, 1)
+  expect play_break(edit drill) == [missed, older[0], older[1]]
+  expect whereabouts(drill) == "1 Olia kitchen" and drill.is_at_a_beginning()
+}
+
+test "a story begins another break only once she has answered something in it" {
+  var drill = with_older_pairs_due()
+  drill.choose_place(:canteen, 1)
+  expect play_break(edit drill) == older[..3]
+  drill.choose_place(:street, 1)
+  expect whereabouts(drill) == "1 Olia street" and drill.revisit is none
+
+  drill.choose(drill.puzzle().best_answer())
+  drill.choose_place(:classroom, 1)
+  expect play_break(edit drill) == older[3..6] and whereabouts(drill) == "1 Olia classroom"
+}
+
+test "a miss in a story that she leaves comes back after 4 more answers, wherever she gives them" {
+  var drill = Drill()
+  missed = drill.contrast()
+  miss(edit drill)
+  for place in [Place.bedroom, :street, :street, :canteen] {
+    drill.choose_place(place, 1)
+    expect drill.revisit is none and drill.reading.place == place
+    answer_rightly(edit drill)
+  }
+
+  drill.choose_place(:playground, 1)
+  expect play_break(edit drill) == [missed] and drill.reading.place == :playground
+}
+
+test "whatever she's doing, her choice is saved, costs nothing, and is where her next story is" (
+  seed: Int,
+  place: Place,
+) {
+  var rng = random.new(seed), drill = Drill()
+  for _ in 0..rng.below(150) {
+    step: Step = match drill.phase {
+      _ if rng.chance(0.05) => :choose_place(Place.all[rng.below(6)], rng.below(1000))
+      :choosing => :choose(Article.all[rng.below(4)])
+      :questioned(_) => :reply(rng.chance(0.5))
+      else => :go_on(rng.below(1000))
+    }
+
+    step.apply(edit drill)
+  }
+
+  before = copy drill
+  drill.choose_place(place, seed)
+  expect (drill.scores, drill.causes, drill.deck) == (before.scores, before.causes, before.deck)
+  drill = json.decode<Drill>(json.encode(drill))
+  drill.reply(true)
+  while drill.revisit is not none or drill.phase != :choosing { answer_rightly(edit drill) }
+  expect whereabouts(drill) == "{before.day} {before.reading.cast.hero.word} {place.word}"
+  expect drill.is_at_a_beginning()
 }
