@@ -80,3 +80,14 @@ test "an old save's story goes on with no plural, and the next story has one" {
   drill = play_until(drill, it => it.puzzle().kind() == :plural)
   expect drill.reading.place == place.next()
 }
+
+test "from any old save she can choose a place, and it's the same day" {
+  var drill = json.decode<Drill>(each_save())
+  (day, cast) = (copy drill.day, copy drill.reading.cast)
+  expect drill.chosen_place is none
+  drill.choose_place(:kitchen, 1)
+  drill.reply(true)
+  drill = play_until(drill, it => it.revisit is none)
+  expect (drill.day, drill.reading.cast.hero, drill.reading.place) == (day, cast.hero, :kitchen)
+  expect drill.is_at_a_beginning()
+}

@@ -3,8 +3,9 @@ import json
 import random { Rng }
 import test_tabs { BrowserTab, css, open_tab, wait }
 import ./picture/props { props }
-import ./pupil { open_at, play_until, story }
+import ./pupil { open_at, open_saved, play_until, saved, story }
 import ./rules/drill { Drill }
+import ./rules/places { Place }
 import ./rules/words { Noun, Phrase }
 
 with test_tabs
@@ -182,6 +183,51 @@ test "a revisit is in sight even if it begins with the very gap that she has jus
   tab.hover("Next")
 
   // Pressing Next would pick a side at random, so the step is taken for her.
+  tab.store(:local, "drill", json.encode(after))
+  wait(1s)
+  expect_gap_in_sight(tab)
+}
+
+test "at any width, each place has its own picture and room for a finger, on any day" {
+  width = each(320, 360, 704, 705, 897, 1056, 1057)
+  tab = open_saved(json.encode(Drill()).replace(`"day":1,`, `"day":1000,`))
+  tab.resize(width, 640)
+  tab.reload()
+  wait(1s)
+  expect tab.is_visible("Day 1000") and tab.bounding_boxes(css(".place svg")).size == 6
+  boxes = tab.bounding_boxes(css(".place"))
+  for i, box in boxes {
+    expect box.width >= 40.0 and box.height >= 40.0 and box.y >= 0.0
+    expect not boxes[..i].any(other => other.overlaps(box))
+  }
+
+  for place in Place.all {
+    tab.tap(place.title)
+    wait(1s)
+    expect saved(tab).reading.place == place
+    expect not tab.overflows_horizontally(css("html, .trail, .place"))
+  }
+}
+
+fn two_stories_with_the_same_first_gap() -> (Drill, Drill) {
+  var found = Map<Text, Drill>()
+  for seed in 0..20_000 {
+    var drill = Drill()
+    drill.choose_place(:canteen, seed)
+    first = found.get_or_insert(json.encode(drill.puzzle()), drill)
+    if first != drill { return (first, drill) }
+  }
+
+  panic("no two stories began alike")
+}
+
+test "a chosen story is in sight even if it begins with the very gap that she has just left" {
+  (before, after) = two_stories_with_the_same_first_gap()
+  tab = open_at(before)
+  tab.resize(360, 640)
+  scroll_down(tab, 2000)
+
+  // Pressing Lunch would pick a story at random, so the step is taken for her.
   tab.store(:local, "drill", json.encode(after))
   wait(1s)
   expect_gap_in_sight(tab)

@@ -1,7 +1,7 @@
 // What a pupil sees at a plural, and at one thing out of several.
 import json
 import test_tabs { BrowserTab, css, wait }
-import ./pupil { answer, coach_says, last_lines, open_at, play_until, story }
+import ./pupil { answer, coach_says, last_lines, open_at, play_until, saved, story }
 import ./rules/drill { Drill }
 
 with test_tabs
@@ -22,10 +22,6 @@ fn at_new_apples() -> Drill {
 fn accepted(tab: BrowserTab) -> List<Text> { tab.texts(css(".accepted")) }
 
 fn retold(tab: BrowserTab) -> List<Text> { tab.texts(css(".retold li"))[1..] }
-
-fn saved(tab: BrowserTab) -> Drill {
-  json.decode<Drill>(tab.stored(:local, "drill") else panic("nothing was saved"))
-}
 
 const slip = "You knew that! Only the little word slipped."
 const apples_are_plural = "“apples” is plural: one apple, two apples."

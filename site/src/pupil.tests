@@ -12,6 +12,10 @@ pub fn open_saved(saved: Str) -> BrowserTab {
 
 pub fn open_at(drill: Drill) -> BrowserTab { open_saved(json.encode(drill)) }
 
+pub fn saved(tab: BrowserTab) -> Drill {
+  json.decode<Drill>(tab.stored(:local, "drill") else panic("nothing was saved"))
+}
+
 // Answers rightly, away from the page, as far as the first new gap that's wanted.
 pub fn play_until(take drill: Drill, is_wanted: fn(Drill) -> Bool) -> Drill {
   for seed in 0..100_000 {

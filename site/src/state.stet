@@ -1,6 +1,7 @@
 // What the page remembers. It's saved after every step, so a reload comes back to the same gap.
 import storage
 import ./rules/drill { Drill }
+import ./rules/places { Place }
 import ./rules/story { Article }
 
 const save_key = "drill"
@@ -26,9 +27,16 @@ pub fn choose(choice: Article) { take_step(it => it.choose(choice)) }
 
 pub fn reply(is_yes: Bool) { take_step(it => it.reply(is_yes)) }
 
+fn new_seed() -> Int { Random.below(1_000_000_000) }
+
 pub fn go_on() {
-  seed = Random.below(1_000_000_000)
+  seed = new_seed()
   take_step(it => it.go_on(seed))
+}
+
+pub fn choose_place(place: Place) {
+  seed = new_seed()
+  take_step(it => it.choose_place(place, seed))
 }
 
 pub fn start_over() {

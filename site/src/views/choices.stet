@@ -14,6 +14,7 @@ import ./say { Say, Ukrainian }
 pub view Choices(puzzle: Puzzle, chosen: Article?, shows_answers: Bool) {
   <div
     class="choices"
+    id="choices"
     role="group"
     aria-labelledby="prompt"
     tabindex="-1"

@@ -1,6 +1,7 @@
 // The main screen: something to read on one side, and the coach on the other.
 import ../picture/picture { Picture }
 import ../rules/phase { Phase }
+import ../rules/places { Place }
 import ../rules/reading { Reading }
 import ../state
 import ./coach { Coach }
@@ -20,9 +21,16 @@ pub view Practice() {
     Window.scroll_into_view("gap")
   }
 
-  // Two contrasts can share a side, so a new revisit may begin with the same puzzle.
+  // A story that begins at once takes the focus, as it does after Go on.
+  fn choose_place(place: Place) {
+    state.choose_place(place)
+    if state.drill.chosen_place is none and state.drill.phase == :choosing { Window.focus("choices") }
+  }
+
+  // Two contrasts can share a side, and two stories a first gap, so a new one may begin with the
+  // same puzzle.
   task keep_gap_in_sight {
-    restart on state.drill.puzzle(), state.drill.revisit?.contrast
+    restart on state.drill.puzzle(), state.drill.revisit?.contrast, state.drill.reading.to_come
 
     await next_draw()
     show_gap()
@@ -37,7 +45,7 @@ pub view Practice() {
   (reading, phase) = (state.drill.reading, state.drill.phase)
 
   <div class="two-columns">
-    <div class="across"><DayTrail day={state.drill.day} here={reading.place}/></div>
+    <div class="across"><DayTrail drill={state.drill} on.choose={choose_place(value)}/></div>
     if state.drill.revisit is some(revisit) {
       <RevisitPage revisit={revisit} phase={phase}/>
     } else {
