@@ -268,7 +268,7 @@ test "everything in the picture is inside its frame, and no tag covers another" 
     wait(1s)
     expect not tab.overflows_horizontally(css("html, .story-end"))
     frame = tab.bounding_box(css("svg.picture"))
-    for box in tab.bounding_boxes(css("svg.picture .thing")) {
+    for box in tab.bounding_boxes(css("svg.picture :is(.thing, .name-tag)")) {
       expect box.x >= frame.x and box.x + box.width <= frame.x + frame.width
       expect box.y >= frame.y and box.y + box.height <= frame.y + frame.height
     }

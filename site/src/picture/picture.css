@@ -10,7 +10,8 @@ text {
   dominant-baseline: central;
 }
 
-.thing {
+.thing,
+.name-tag > * {
   animation: pop 0.5s ease-out;
 }
 

@@ -43,6 +43,8 @@ pub view Picture(reading: Reading, phase: Phase) {
       <Person x={118} y={216} look={friend_look(reading.cast.friend)} mood={:calm}/>
       <Person x={190} y={216} look={hero_look(reading.cast.hero)} mood={mood(phase)}/>
     }
+    // These come last, so that nothing is drawn over them.
+    for prop in shown.filter(prop => prop.is_mentioned) { <Tag prop={prop}/> }
   </svg>
 }
 
@@ -62,18 +64,17 @@ view Thing(prop: Prop, is_lit: Bool) {
         }
         else => <text class="emoji" font-size={size}>{prop.noun.picture}</text>
       }
-      if prop.is_mentioned {
-        <Tag name={prop.name()} y={size / 2 + 14 + prop.tag_drop}/>
-      }
     </g>
   </g>
 }
 
-view Tag(name: Str, y: Int) {
-  width = name.size * 7 + 18
+view Tag(prop: Prop) {
+  width = prop.tag_width()
 
-  <rect x={-width / 2} y={y - 10} width={width} height="20" rx="10" fill="#fffefa"/>
-  <text class="tag" y={y}>{name}</text>
+  <g class="name-tag" transform="translate({prop.spot.x} {prop.spot.tag_y})">
+    <rect x={-width / 2} y="-10" width={width} height="20" rx="10" fill="#fffefa"/>
+    <text class="tag">{prop.name()}</text>
+  </g>
 }
 
 view Adult(look: Look) {
