@@ -11,11 +11,12 @@ import ./rules/words { Noun }
 with test_tabs
 
 // Opens a story in this place, at a gap before `noun` that has these lines above it.
-fn open_story(place: Place, lines: [Line], noun: Noun) -> BrowserTab {
-  puzzle = json.encode(drops([in_the(place)] + lines, noun))
+fn open_story(place: Place, lines: [Line], noun: Noun, in_plural: Bool = false) -> BrowserTab {
+  var puzzle = drops([in_the(place)] + lines, noun)
+  puzzle.gap.phrase.in_plural = in_plural
   open_saved(
     `{"stet_version":3,"reading":{"cast":{"hero":"olia","friend":"emma"},"to_come":[],`
-      + "\"place\":\"{place.name}\",\"puzzle\":{puzzle}\}\}"
+      + "\"place\":\"{place.name}\",\"puzzle\":{json.encode(puzzle)}\}\}"
   )
 }
 
@@ -31,11 +32,16 @@ fn expect_whole_tags(tab: BrowserTab, names: [Text]) {
   }
 }
 
-test "a street with the bus, a UFO, a glove, a cat, paint and balloons has six whole tags" {
+fn drawn(tab: BrowserTab, within: Str, noun: Noun) -> Int {
+  tab.count(css("{within} .drawing-{noun.name}:has(path)"))
+}
+
+test "a street with the bus, a UFO, a glove, a cat, paint and balloons has six whole tags, and one glove" {
   lines = [Noun.bus, :ufo, :glove, :cat, :paint].map(has_one) + [has_some(:balloon)]
   tab = open_story(:street, lines, :glove)
   tab.resize(each(320, 1280), 640)
   expect_whole_tags(tab, ["bus", "UFO", "glove", "cat", "paint", "balloons"])
+  expect drawn(tab, "svg.picture", :glove) == 1 and drawn(tab, ".word-card", :glove) == 1
 }
 
 test "every fixture's tag is whole above a full row, and hides nothing in that" {
@@ -48,4 +54,18 @@ test "every fixture's tag is whole above a full row, and hides nothing in that" 
   for tag in tab.bounding_boxes(css(".name-tag"))[..fixtures.size] {
     expect not things.any(thing => thing.overlaps(tag))
   }
+}
+
+test "a glove or a pancake is drawn once for one, and three times for several, wherever it's shown" {
+  noun = each(Noun.glove, Noun.pancake)
+  (in_plural, count) = each((false, 1), (true, 3))
+  tab = open_story(:kitchen, [], noun, in_plural: in_plural)
+  expect drawn(tab, ".word-card", noun) == count
+  tab.click("the")
+  tab.click("No")
+  expect drawn(tab, "svg.picture", noun) == count and drawn(tab, ".retold .sketch", noun) == count
+  expect not tab.is_visible(css(".told .sketch"))
+  expect not tab.screen().contains(noun.picture)
+  tab.click("Progress")
+  expect drawn(tab, ".cards", noun) == count
 }

@@ -1,7 +1,9 @@
 // A picture of what the story has introduced so far, which is what a reader has in mind.
 import ../rules/phase { Phase }
 import ../rules/reading { Reading }
+import ../rules/words { Noun }
 import ./backdrop { Backdrop }
+import ./drawing { Drawing, has_drawing }
 import ./person { Look, Mood, Person, friend_look, head_teacher_look, hero_look, teacher_look }
 import ./props { Prop, props }
 
@@ -60,12 +62,23 @@ view Thing(prop: Prop, is_lit: Bool) {
         :teacher => <Adult look={teacher_look}/>
         :head_teacher => <Adult look={head_teacher_look}/>
         _ if prop.count == 3 => for (x, y) in [(0, -16), (-16, 4), (16, 4)] key x {
-          <text class="emoji" x={x} y={y} font-size="30">{prop.noun.picture}</text>
+          <One noun={prop.noun} x={x} y={y} size={30}/>
         }
-        else => <text class="emoji" font-size={size}>{prop.noun.picture}</text>
+        else => <One noun={prop.noun} x={0} y={0} size={size}/>
       }
     </g>
   </g>
+}
+
+view One(noun: Noun, x: Int, y: Int, size: Int) {
+  // An emoji is a little larger than its size of type.
+  side = size * 7 / 6
+
+  if has_drawing(noun) {
+    <Drawing noun={noun} x={x - side / 2} y={y - side / 2} width={side} height={side}/>
+  } else {
+    <text class="emoji" x={x} y={y} font-size={size}>{noun.picture}</text>
+  }
 }
 
 view Tag(prop: Prop) {

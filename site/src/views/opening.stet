@@ -1,7 +1,9 @@
 // One side of a contrast: a short opening, a sketch of what it brings in, and the sentence.
 import ../rules/grammar { Puzzle }
 import ../rules/story { Article }
+import ../rules/words { Noun }
 import ../wording { Wording }
+import ./emoji { One }
 import ./passage { Passage }
 import ./say { Say }
 
@@ -16,7 +18,9 @@ pub view Opening(
   <figure class="opening" ...>
     <figcaption>
       <Say wording={title}/>
-      <span class="sketch" aria-hidden="true">{sketch(puzzle)}</span>
+      <span class="sketch" aria-hidden="true">
+        for i, noun in sketch(puzzle) key i { <One noun={noun}/> }
+      </span>
     </figcaption>
     <Passage
       puzzle={puzzle}
@@ -34,16 +38,16 @@ pub view Opening(
 }
 
 // Pictures of what the reader has in mind on reaching the gap.
-fn sketch(puzzle: Puzzle) -> Text {
+fn sketch(puzzle: Puzzle) -> List<Noun> {
   // A known plural is several, even if one of them has been picked out since.
   if puzzle.kind() == :plural and puzzle.standing() != :new {
-    return puzzle.noun().picture.repeat(3)
+    return List.filled(3, puzzle.noun())
   }
 
   latest = puzzle.opening.last_where(line => line.topic.noun() is not none)
   if latest is some(line) and line.topic.noun() is some(noun) {
-    return noun.picture.repeat(if line.topic.is_plural() { 3 } else { 1 })
+    return List.filled(if line.topic.is_plural() { 3 } else { 1 }, noun)
   }
 
-  if puzzle.standing() == :new { "" } else { "{puzzle.noun().picture}" }
+  if puzzle.standing() == :new { [] } else { [puzzle.noun()] }
 }
