@@ -1,7 +1,7 @@
 // Checks what the page shows against the reader in reader.tests, and the record in markbook.tests.
 import random { Rng }
 import test_tabs { BrowserTab, css, open_tab }
-import ./markbook { Markbook, Pair }
+import ./markbook { Markbook, Pair, places }
 import ./pupil { coach_says }
 import ./reader { Finding, Mark, Opinion, a_or_an, is_a_or_an, opinion_of }
 
@@ -37,8 +37,23 @@ fn check_sound_tip(tab: BrowserTab, passage: Str) {
   expect written_in(tab, passage) == a_or_an(phrase)
 }
 
-// `care` is how often she thinks about a gap, where she'd otherwise guess.
-data Pupil { rng: Rng, care: F64 }
+// `care` is how often she thinks about a gap, where she'd otherwise guess. `restlessness` is how
+// often she presses a place, whenever she could.
+data Pupil { rng: Rng, care: F64, restlessness: F64 = 0.0 }
+
+fn presses_a_place(tab: BrowserTab, edit pupil: Pupil, edit book: Markbook) -> Bool {
+  if pupil.restlessness == 0.0 or not pupil.rng.chance(pupil.restlessness) { return false }
+  place = pupil.rng.below(places.size)
+  book.pressed = place
+  tab.click(places[place])
+  expect tab.texts(css(".skill .figure")) == book.scores()
+  true
+}
+
+// Presses this button, or else a place.
+fn move_on(tab: BrowserTab, edit pupil: Pupil, edit book: Markbook, label: Str) {
+  if not presses_a_place(tab, edit pupil, edit book) { tab.click(label) }
+}
 
 // Answers the gap that's on the page, and any question about it, and stops short of "Next".
 fn play_gap(tab: BrowserTab, edit pupil: Pupil, edit book: Markbook, passage: Str) -> Mark {
@@ -57,6 +72,7 @@ fn play_gap(tab: BrowserTab, edit pupil: Pupil, edit book: Markbook, passage: St
   book.add_answer(choice, mark)
   expect (tab.count(css(".reply")) > 0) == (mark == :miss)
   if mark == :miss {
+    _ = presses_a_place(tab, edit pupil, edit book)
     expect tab.texts(css(".refused")) == [choice]
     expect coach_says(tab)[1] == opinion.question(choice).0
     reply = pupil.rng.chance(0.5)
@@ -94,7 +110,14 @@ fn check_progress(tab: BrowserTab, book: Markbook) {
 
 fn play_story(tab: BrowserTab, edit pupil: Pupil, edit book: Markbook) {
   var marks = List<Mark>(), so_far = List<Text>()
+  expect tab.texts(css(".trail b")) == ["Day {book.day}"]
+  expect tab.name_of(css(".trail [aria-current]")) == places[book.place]
+  expect tab.count(css(".trail .past")) == book.place
+  expect opening_in(tab, ".notebook")[0].contains(book.child())
+  expect tab.count(css(".notebook .article")) == 0
   while tab.count(css(".story-end")) == 0 {
+    if presses_a_place(tab, edit pupil, edit book) { return }
+
     // Every earlier line is still there, with the article that was written in it.
     (opening, sentence) = (opening_in(tab, ".notebook"), tab.texts(css(".notebook .gapped"))[0])
     expect opening.size >= so_far.size and opening[..so_far.size] == so_far
@@ -107,15 +130,17 @@ fn play_story(tab: BrowserTab, edit pupil: Pupil, edit book: Markbook) {
       })
     }
 
+    book.end_break()
     marks.push(marked)
     so_far = opening + [sentence.replace("?", tab.texts(css(".notebook .gapped .article"))[0])]
-    tab.click("Next")
+    move_on(tab, edit pupil, edit book, "Next")
+    if book.pressed is not none { return }
   }
 
   expect tab.texts(css(".result .english"))[0]
     == "{marks.count(mark => mark == :right)} of {marks.size} right first time."
   check_progress(tab, book)
-  tab.click("Go on")
+  move_on(tab, edit pupil, edit book, "Go on")
 }
 
 fn play_revisit(tab: BrowserTab, edit pupil: Pupil, edit book: Markbook, pair: Pair) {
@@ -127,13 +152,24 @@ fn play_revisit(tab: BrowserTab, edit pupil: Pupil, edit book: Markbook, pair: P
   }
 
   for opening in sides {
+    _ = presses_a_place(tab, edit pupil, edit book)
     expect opening_in(tab, ".revisit .current") == opening
     mark = play_gap(tab, edit pupil, edit book, ".revisit .current")
-    tab.click("Next")
+    move_on(tab, edit pupil, edit book, "Next")
     if mark == :miss { return book.add_miss(pair) }
   }
 
   book.add_pass(pair)
+}
+
+fn play_break(tab: BrowserTab, edit pupil: Pupil, edit book: Markbook) {
+  loop {
+    pair = book.bring_back() else break
+    play_revisit(tab, edit pupil, edit book, pair)
+  }
+
+  expect tab.count(css(".revisit")) == 0
+  book.begin_story()
 }
 
 test "for two days, the page does just what a reader of the screen would" {
@@ -144,12 +180,7 @@ test "for two days, the page does just what a reader of the screen would" {
   tab = open_tab("/")
   while not tab.is_visible("Day 3") {
     play_story(tab, edit pupil, edit book)
-    loop {
-      pair = book.bring_back() else break
-      play_revisit(tab, edit pupil, edit book, pair)
-    }
-
-    expect tab.count(css(".revisit")) == 0
+    play_break(tab, edit pupil, edit book)
     if not book.due().is_empty() {
       has_held_back = true
     } else if not book.waiting.is_empty() {
@@ -165,4 +196,20 @@ test "for two days, the page does just what a reader of the screen would" {
   } else {
     has_waited
   }
+}
+
+test "a pupil who presses places at any moment gets just the questions, pairs and stories she should" {
+  set_time_limit(5m)
+  (seed, restlessness) = each((1, 0.06), (2, 0.3))
+  var pupil = Pupil { rng: random.new(seed), care: 0.5, restlessness }, book = Markbook {}
+  var has_put_off_a_place = false
+  tab = open_tab("/")
+  while book.meaning.size < 70 {
+    play_story(tab, edit pupil, edit book)
+    if book.pressed is not none and tab.count(css(".revisit")) > 0 { has_put_off_a_place = true }
+    play_break(tab, edit pupil, edit book)
+  }
+
+  check_progress(tab, book)
+  expect has_put_off_a_place
 }

@@ -11,6 +11,8 @@ fn Pair.is_same_as(self, other: Pair) -> Bool {
 
 pub data Waiting { pair: Pair, due: Int, passes: Int }
 
+pub const places: List<Text> = ["Breakfast", "To school", "Lesson", "Lunch", "Playtime", "Evening"]
+
 pub data Markbook {
   // Whether she was right, each time that the skill was tried.
   meaning: List<Bool> = [],
@@ -22,6 +24,10 @@ pub data Markbook {
   new_misses: List<Pair> = [],
   pairs_in_break: Int = 0,
   has_break_had_older: Bool = false,
+  day: Int = 1,
+  // Positions in `places`: the story's, and the one that she has pressed since it began.
+  place: Int = 0,
+  pressed: Int? = none,
 }
 
 pub fn Markbook.add_answer(edit self, choice: Str, mark: Mark) {
@@ -69,7 +75,7 @@ pub fn Markbook.due(self) -> List<Pair> {
   @waiting.filter(entry => entry.due <= @gaps_answered()).map(entry => entry.pair)
 }
 
-// What the break has next. With none, it's over.
+// What the break has next. With none, a story begins.
 pub fn Markbook.bring_back(edit self) -> Pair? {
   due = @due()
   if @new_misses.find_where(pair => due.has(pair)) is some(position) {
@@ -83,7 +89,24 @@ pub fn Markbook.bring_back(edit self) -> Pair? {
     return pair
   }
 
-  @pairs_in_break = 0
-  @has_break_had_older = false
   none
 }
+
+// A break lasts until she answers something in a story.
+pub fn Markbook.end_break(edit self) {
+  @pairs_in_break = 0
+  @has_break_had_older = false
+}
+
+pub fn Markbook.begin_story(edit self) {
+  if @pressed.take() is some(place) {
+    @place = place
+  } else if places[@place] == "Evening" {
+    @day += 1
+    @place = 0
+  } else {
+    @place += 1
+  }
+}
+
+pub fn Markbook.child(self) -> Str { ["Olia", "Taras", "Marta", "Danylo"][(@day - 1) % 4] }
