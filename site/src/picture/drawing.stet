@@ -21,7 +21,16 @@ view Glove() {
     <path d="M27 50h46l-5 30h-34z" fill="#4aa3df" stroke="#1f5f8f" stroke-width="7"/>
     <path d={fingers} stroke="#4aa3df" stroke-width="11"/>
     <path d="M27 50h46l-5 30h-34z" fill="#4aa3df" stroke="#4aa3df" stroke-width="2"/>
-    <rect x="30" y="78" width="42" height="18" rx="4" fill="#ffd23f" stroke="#b98a00" stroke-width="2.5"/>
+    <rect
+      x="30"
+      y="78"
+      width="42"
+      height="18"
+      rx="4"
+      fill="#ffd23f"
+      stroke="#b98a00"
+      stroke-width="2.5"
+    />
     <path d="M39 82v10M47 82v10M55 82v10M63 82v10" stroke="#b98a00" stroke-width="2"/>
   </g>
 }

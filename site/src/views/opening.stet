@@ -40,9 +40,7 @@ pub view Opening(
 // Pictures of what the reader has in mind on reaching the gap.
 fn sketch(puzzle: Puzzle) -> List<Noun> {
   // A known plural is several, even if one of them has been picked out since.
-  if puzzle.kind() == :plural and puzzle.standing() != :new {
-    return List.filled(3, puzzle.noun())
-  }
+  if puzzle.kind() == :plural and puzzle.standing() != :new { return List.filled(3, puzzle.noun()) }
 
   latest = puzzle.opening.last_where(line => line.topic.noun() is not none)
   if latest is some(line) and line.topic.noun() is some(noun) {

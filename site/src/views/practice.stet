@@ -24,7 +24,9 @@ pub view Practice() {
   // A story that begins at once takes the focus, as it does after Go on.
   fn choose_place(place: Place) {
     state.choose_place(place)
-    if state.drill.chosen_place is none and state.drill.phase == :choosing { Window.focus("choices") }
+    if state.drill.chosen_place is none and state.drill.phase == :choosing {
+      Window.focus("choices")
+    }
   }
 
   // Two contrasts can share a side, and two stories a first gap, so a new one may begin with the
