@@ -71,3 +71,61 @@ screen reader and a real voice weren't tried.
    begins, even if she leaves that without answering anything.
 5. **Are the name tags large enough on a phone?** The ticket asks that each be readable. At 320 pixels
    wide they're whole, but their type is about 6 pixels.
+
+## 2027-01-09, again, at f352e52
+
+I looked where the review above didn't, and didn't repeat its findings. From the 1,088 different pairs
+in 15,000 stories, I read the sides that refuse *the*. In Chromium, with mouse, touch and key events,
+I checked what's in sight after an answer, from 320 by 568 to 1536 by 730 and on a phone held
+sideways. I also tried dark mode, 330 double taps, the keys after a click elsewhere, two tabs, Back,
+blocked storage, a double click and a held Enter on *Start over*, and searching and sorting *Words* in
+Ukrainian. Nothing panicked, and no saved progress was lost. A real phone, a screen reader and a
+working voice weren't tried, and what's natural English is my own judgement.
+
+### Bugs, worst first
+
+**1. *The rubbish* is marked wrong after she has picked up a dropped glove.**
+
+- Input: in the playground, at "Olia picks up the rubbish. Sam puts ? rubbish in a big bag", choose
+  *nothing*. `Drill()` with `choose_place(:playground, 1)` has that as its sixth gap. When the pair
+  comes back as "Olia picks up a glove. Sam puts ? rubbish in a big bag", choose *the*, and reply *Yes*.
+- Right answer: *the* counts, or that opening isn't shown. The glove can be read as the rubbish, just
+  as cardboard and wood can, which the page keeps out of this opening. Rule 5 says that an opening
+  never brings a thing in by another name, and SPEC.md that both natural articles count.
+- The page counted a miss, and said "It was the situation. It wasn't in the story before." Every
+  opening that makes *rubbish* new has the glove, including "Someone drops a glove. Olia picks up ?
+  rubbish".
+
+**2. On a small phone, the page scrolls past the tip about the sound.**
+
+- Input: on a first visit at 320 by 640, with touch, tap *a* before "apple".
+- Right answer: she sees that her answer was wrong, and the tip from its beginning. It's all that
+  rule 3 gives her for this mistake, and the ticket's case 5 has her see it.
+- The page jumped down to *Next* and the scores. Her crossed-out answer, "Nearly!" and the top of the
+  tip's first line were above the screen. At 320 by 568, only its last line, "кажемо an.", was left.
+  At 740 by 330 none of it was, and a right answer's "Yes!" was often out of sight too. At 360 by 640
+  the whole tip shows.
+
+### For the owner to decide
+
+1. **Should older pairs get more room in a break?** Rule 6 says that a pair comes back 15 gaps after a
+   pass, but two new misses leave room for just one older pair. I played 20 pupils at each level for
+   ten days, away from the page. With 80% right, a pair that came back on Day 10 had typically waited
+   363 gaps since its pass, with 70 waiting and 34 learned. With 70% right it was 575 gaps, 139 waiting
+   and 17 learned, and with 90% it was 27 gaps. So those who need a second look most wait longest.
+2. **Should the story stay in sight during the question?** At 360 by 640, the gap's sentence had
+   scrolled off the top at 36 of 38 questions, including "Has the story told us about this apple
+   before?" Unless she scrolls back, she replies from memory, and that decides the cause.
+3. **Should *Words* say "a clock" under "The first time"?** It says the same of *door*, *teacher* and
+   *head teacher*, but every story accepts only *the* for these four the first time. A pupil who looks
+   up the first story's last gap gets a miss.
+4. **Should a new sentence be announced to a screen reader?** After *Next*, the focus goes to a group
+   named "What goes in the gap?", and the sentence is in neither that nor a live region.
+5. **Should the page say when it can't speak?** In a Chromium with no voices, the buttons for listening
+   are drawn, and pressing one fails with no message. The tip still says "Now listen".
+6. **Should the notice about saving keep clear of the buttons?** With storage blocked, at 360 by 640,
+   "Your changes couldn't be saved on this device" covers all four answers until she presses *Dismiss*.
+   It has no Ukrainian.
+7. **Should one fork look like one,** as a glove and a pancake now do? It's drawn as a knife and fork.
+8. **Should a slow second tap count?** Quick double taps counted once. With 0.4 seconds between taps,
+   at 390 by 750, the second tap on *Next* answered the next gap after 8 of 29 explanations.
