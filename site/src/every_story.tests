@@ -1,5 +1,5 @@
 // Shows the reader in reader.tests far more stories than a page test has time for, as plain text.
-import ./reader { opinion_of }
+import ./reader { opinion_of, second_names_in }
 import ./rules/cast { Cast }
 import ./rules/composer { Focus }
 import ./rules/contrast { contrast }
@@ -13,6 +13,7 @@ pub fn expect_reader_agrees(puzzle: Puzzle) {
   lines = (puzzle.opening + [puzzle.gap.filled(:the)]).map(line => line.text())
   opinion = opinion_of(lines, puzzle.gap.phrase.text(), puzzle.gap.phrase.word())
   expect (lines, opinion.answers) == (lines, puzzle.answers().map(answer => "{answer.name}"))
+  expect (lines, second_names_in(lines)) == (lines, [])
 }
 
 test "the reader accepts the same articles as the page, for every thing in every scene" {

@@ -35,6 +35,7 @@ const other_names: List<(Text, Text)> = [
   ("egg", "omelette"),
   ("email", "letter poem"),
   ("letter", "poem"),
+  ("money", "coin"),
   ("music", "song"),
   ("rubbish", "cardboard wood"),
   ("teddy", "elephant unicorn"),
@@ -88,6 +89,14 @@ fn has_it_by_another_name(opening: Str, noun: Str) -> Bool {
     is_among(noun, things) and has_either_number(opening, name)
       or noun == name and things.words().list().any(thing => has_either_number(opening, thing))
   })
+}
+
+// The words in these lines that could refer to something else in them.
+pub fn second_names_in(lines: [Text]) -> List<Text> {
+  text = lines.join(" ")
+  other_names
+    .map(((name, _)) => name)
+    .filter(name => has_either_number(text, name) and has_it_by_another_name(text, name))
 }
 
 fn situation_after(opening: Str, noun: Str) -> Situation {
