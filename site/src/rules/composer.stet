@@ -6,7 +6,7 @@ import ./cast { Cast }
 import ./places { Place, usually_has }
 import ./scenes { Fixture, Plot, scene }
 import ./story { Gap, Line, Topic }
-import ./words { Phrase }
+import ./words { Noun, Phrase }
 
 // Some lines to read, and then a gap to fill.
 pub data Beat { lines: List<Line> = [], gap: Gap }
@@ -154,6 +154,13 @@ fn tell(cast: Cast, plot: Plot, thing: Phrase, stand_in: Phrase?, telling: Telli
   }
 }
 
+// The plot's things that meet the wish, and couldn't be taken for one that the story has already.
+fn candidates(plot: Plot, wish: Wish, in_story: [Noun]) -> List<Phrase> {
+  plot.things.filter(
+    thing => wish.is_met_by(thing) and not in_story.any(noun => noun.could_be(thing.noun))
+  )
+}
+
 // Tells each wish with a plot of its own. A wish that no remaining plot can meet is passed over.
 fn tell_plots(
   edit rng: Rng,
@@ -165,6 +172,7 @@ fn tell_plots(
   claim introduces_its_stuff([], result)
 
   var plots = scene(place).plots, threads = List<List<Beat>>(), has_something_new = false
+  var in_story = List<Noun>()
   rng.shuffle(edit plots)
   if has_plurals {
     var spare = scene(place).spare_plots
@@ -177,9 +185,10 @@ fn tell_plots(
     invariant every thread in threads { introduces_its_stuff([], thread) }
 
     position =
-      plots.find_where(plot => plot.things.any(thing => wish.is_met_by(thing))) else continue
+      plots.find_where(plot => not candidates(plot, wish, in_story).is_empty()) else continue
     plot = plots.remove(position)
-    thing = pick(edit rng, plot.things.filter(thing => wish.is_met_by(thing)))
+    thing = pick(edit rng, candidates(plot, wish, in_story))
+    in_story.push(thing.noun)
     stand_in = rng.choice(
       plot.things.filter(
         other => other.is_plural() == thing.is_plural() and not other.noun.could_be(thing.noun)

@@ -171,6 +171,7 @@ table can_be_called(thing: Noun, name: Noun) -> Bool {
   :omelette             | :egg     => true
   :email or :poem       | :letter  => true
   :poem                 | :email   => true
+  :coin                 | :money   => true
   :song                 | :music   => true
   :cardboard or :wood   | :rubbish => true
   :elephant or :unicorn | :teddy   => true
