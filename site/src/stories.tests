@@ -1,7 +1,8 @@
 // What turns up in the stories when she presses a place many times.
 import ./rules/drill { Drill }
-import ./rules/grammar { Puzzle }
+import ./rules/grammar { Puzzle, Standing }
 import ./rules/places { Place }
+import ./rules/story { Article }
 import ./rules/words { Noun }
 
 // Each gap of the story that she gets, with the lines above it.
@@ -27,4 +28,19 @@ test "no story has both money and a coin, and each still turns up" {
   stories = stories_in(each(Place.street, Place.classroom), 400)
   expect stories.count(story => has(story, :money) and has(story, :coin)) == 0
   expect stories.any(story => has(story, :money)) and stories.any(story => has(story, :coin))
+}
+
+fn sentence(puzzle: Puzzle) -> Text { "{puzzle.gap.frame.before}?{puzzle.gap.frame.after}" }
+
+test "mice, elephants and robots aren't drawn or cut out, and are still both new and mentioned" {
+  gaps = stories_in(:classroom, 400).flat_map(story => story)
+  for making in ["Olia draws ?.", "Olia cuts ? out of paper."] {
+    expect gaps.count(puzzle => sentence(puzzle) == making) == 0
+  }
+
+  for noun in [Noun.mouse, :elephant, :robot] {
+    own = gaps.filter(puzzle => puzzle.noun() == noun)
+    expect Set.of(own.map(puzzle => (puzzle.standing(), puzzle.answers())))
+      == Set.of([(Standing.new, [Article.nothing].list()), (:mentioned, [:the])])
+  }
 }
