@@ -16,6 +16,9 @@ const odd_plurals: List<(Text, Text)> = [
 // These may take only some of the stuff, or of the things.
 const verbs_like_spill = "eats shares spills sticks wipes"
 
+// What these make is new, even if the story has told us about others like it.
+const verbs_of_making = "bakes builds cooks draws knits makes paints writes"
+
 const unlike_their_letter =
   "European honest hourglass MP3 one-pound UFO Ukrainian ukulele unicorn " + "uniform useful X-ray"
 
@@ -120,6 +123,11 @@ fn situation_after(opening: Str, noun: Str) -> Situation {
   :new
 }
 
+fn makes_something(sentence: Str) -> Bool {
+  sentence.words().list().any(word => is_among(word, verbs_of_making))
+    or sentence.contains(" cuts ") and sentence.contains(" out of ")
+}
+
 // What the reader makes of a gap.
 pub data Opinion { noun: Text, situation: Situation, answers: List<Text> }
 
@@ -138,6 +146,7 @@ pub fn opinion_of(lines: [Text], phrase: Str, noun: Str) -> Opinion {
 
   situation = situation_after(opening, noun)
   answers: List<Text> = match situation {
+    :mentioned if makes_something(sentence) => a + ["the"] + nothing
     :mentioned if is_partial => ["the"] + nothing
     :mentioned | :only_one => ["the"]
     :usual => a + ["the"] + nothing
