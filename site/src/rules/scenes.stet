@@ -2,8 +2,9 @@
 // and [her] are filled in from the cast.
 //
 // A sentence with a gap has to read well both when its thing is new and when it's known, since
-// that's what lets a different opening change its answer. A lead-in has to read well with one
-// thing or with several. A plot lists a plural only if all its sentences read well with that.
+// that's what lets a different opening change its answer. So its verb can't be one that makes new
+// things, as "draws" does. A lead-in has to read well with one thing or with several. A plot lists
+// a plural only if all its sentences read well with that.
 import ./places { Place }
 import ./words { Adjective, Noun, Phrase }
 
@@ -195,7 +196,11 @@ const classroom = Scene {
   spare_plots: [
     plot(
       [several(:mouse), several(:elephant), several(:robot)],
-      ["[friend] tells a story about _.", "[hero] draws _.", "[hero] cuts _ out of paper."],
+      [
+        "[friend] hides _ for a game.",
+        "[hero] finds _ in a toy box.",
+        "[hero] carries _ to [her] desk.",
+      ],
     ),
     plot(
       [plain(:scissors), several(:envelope), several(:feather)],
