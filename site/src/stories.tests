@@ -44,3 +44,31 @@ test "mice, elephants and robots aren't drawn or cut out, and are still both new
       == Set.of([(Standing.new, [Article.nothing].list()), (:mentioned, [:the])])
   }
 }
+
+fn uncountables_in(story: [Puzzle]) -> Int {
+  Set.of(story.map(puzzle => puzzle.noun()).filter(noun => noun.kind == :uncountable)).size
+}
+
+test "after a money, and Yes to whether it can be counted, Lunch has two nouns like rice" {
+  var drill = Drill()
+  for choice in [Article.an, :the] {
+    drill.choose(choice)
+    drill.go_on(0)
+  }
+
+  expect drill.puzzle().noun() == :money
+  drill.choose(:a)
+  drill.reply(true)
+  stories = List.filled_by(300, seed => story_after(drill, :canteen, seed))
+  expect stories.count(story => uncountables_in(story) < 2 or story.size > 10) == 0
+}
+
+test "with no practice owed, every story has a noun that never takes a or an" {
+  expect stories_in(each(Place.all), 300).count(story => uncountables_in(story) == 0) == 0
+}
+
+test "some bedroom stories have new juice, where a and nothing both count" {
+  expect stories_in(:bedroom, 300).flat_map(story => story).any(puzzle => {
+    puzzle.noun() == :juice and puzzle.standing() == :new and puzzle.answers() == [:a, :nothing]
+  })
+}
