@@ -16,6 +16,16 @@ fn puzzles(place: Place, focus: Focus, seed: Int) -> List<Puzzle> {
   found
 }
 
+// The singulars that are marked wrong after "a" and "an", even when they're new.
+fn uncounted_nouns(story: [Puzzle]) -> Set<Noun> {
+  uncounted = story.filter(puzzle => {
+    alone = Puzzle { opening: [], gap: puzzle.gap }
+    puzzle.kind() != :plural and alone.answers() == [:nothing]
+  })
+
+  Set.of(uncounted.map(puzzle => puzzle.noun()))
+}
+
 test "every story has something new, mentioned, unique and uncountable, and a plural" (
   place: Place,
   focus: Focus,
@@ -31,7 +41,7 @@ test "every story has something new, mentioned, unique and uncountable, and a pl
   expect story.any(puzzle => puzzle.standing() == :new)
   expect story.any(puzzle => puzzle.standing() == :mentioned)
   expect story.any(puzzle => puzzle.standing() == :only_one)
-  expect story.any(puzzle => puzzle.noun().kind.can_be_stuff())
+  expect uncounted_nouns(story).size >= 1
 }
 
 // About one in a few hundred has rubbish and a ball, which are both usual there.
@@ -83,8 +93,7 @@ test "a story's focus adds practice in it" (place: Place, seed: Int) {
     puzzle.gap.phrase.has_misleading_spelling() and puzzle.reason() == :new_thing
   })
 
-  stuff = puzzles(place, :nouns, seed).filter(puzzle => puzzle.noun().kind.can_be_stuff())
-  expect Set.of(stuff.map(puzzle => puzzle.noun())).size >= 2
+  expect uncounted_nouns(puzzles(place, :nouns, seed)).size >= 2
   expect puzzles(place, :situations, seed)
       .count(puzzle => puzzle.standing() == :mentioned and puzzle.kind() != :plural)
     >= 2
@@ -130,6 +139,19 @@ test "in every place, a third of the plurals are new and a third known, and some
   picked_out = gaps.filter(puzzle => puzzle.standing() == :one_of_several)
   expect picked_out.any(puzzle => puzzle.follows_three())
     and picked_out.any(puzzle => not puzzle.follows_three())
+}
+
+test "food in portions turns up new and mentioned, whatever she's practising" {
+  focus = each(Focus.all)
+  gaps = Place.all.flat_map(place => many_stories(place, focus))
+  portions = gaps.filter(puzzle => puzzle.kind() == :either)
+  for standing in [Standing.new, Standing.mentioned] {
+    seen = Set.of(portions.filter(it => it.standing() == standing).map(it => it.noun()))
+    expect not seen.is_empty()
+    if focus == :anything {
+      expect seen.size == Noun.all.count(noun => noun.kind == :either)
+    }
+  }
 }
 
 test "at least thirty nouns have a plural gap, including those with no -s and no singular" {
