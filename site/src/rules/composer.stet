@@ -61,14 +61,21 @@ fn plural_telling(edit rng: Rng) -> Telling {
   }
 }
 
-// All but the last are for a singular.
-type Wish = any_thing | countable | stuff | misleading_spelling | plural
+// All but the last are for a singular. Food in portions takes "a", so it isn't uncountable.
+type Wish =
+  | any_thing
+  | countable
+  | countable_or_portion
+  | uncountable
+  | misleading_spelling
+  | plural
 
 fn Wish.is_met_by(self, thing: Phrase) -> Bool {
   match self {
     :any_thing => not thing.is_plural()
     :countable => thing.kind() == :countable
-    :stuff => thing.kind().can_be_stuff()
+    :countable_or_portion => thing.kind() is :countable | :either
+    :uncountable => thing.kind() == :uncountable
     :misleading_spelling => thing.has_misleading_spelling() and not thing.is_plural()
     :plural => thing.is_plural() and not is_stuff_in_plural(thing)
   }
@@ -86,7 +93,7 @@ fn outline(edit rng: Rng, focus: Focus, has_plurals: Bool) -> List<(Wish, Tellin
   )
 
   extra: (Wish, Telling) = match focus {
-    :nouns => (:stuff, :first_only)
+    :nouns => (:uncountable, :first_only)
     :plurals => (:plural, if rng.chance(0.5) { :first_only } else { :after_lead_in })
     :sounds => (:misleading_spelling, :first_only)
     :situations => (:any_thing, :after_lead_in)
@@ -99,8 +106,8 @@ fn outline(edit rng: Rng, focus: Focus, has_plurals: Bool) -> List<(Wish, Tellin
 
   var wishes: List<(Wish, Telling)> = [
     extra,
-    (:stuff, if rng.chance(0.6) { :both_sentences } else { :first_only }),
-    (:countable, :both_sentences),
+    (:uncountable, if rng.chance(0.6) { :both_sentences } else { :first_only }),
+    (:countable_or_portion, :both_sentences),
     (
       :countable,
       if rng.chance(0.3) {
@@ -227,7 +234,7 @@ fn glance_at(cast: Cast, fixture: Fixture) -> Beat {
   }
 }
 
-// Without `has_plurals`, a seed has to give the story that it always has, so nothing more is drawn.
+// The very first story has to stay as it is, so without `has_plurals` nothing more is drawn.
 pub fn compose(
   place: Place,
   cast: Cast,

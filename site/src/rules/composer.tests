@@ -172,6 +172,6 @@ test "practice in plurals adds a second plural, and no more stuff" (
   expect plurals.size == if focus == :plurals { 2 } else { 1 }
 
   // A fixture may be stuff too, and has no stand-in.
-  stuff = story.filter(puzzle => puzzle.kind().can_be_stuff() and puzzle.gap.stand_in is not none)
+  stuff = story.filter(puzzle => puzzle.kind() == :uncountable and puzzle.gap.stand_in is not none)
   if focus == :plurals { expect Set.of(stuff.map(puzzle => puzzle.noun())).size <= 1 }
 }
