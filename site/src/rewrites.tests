@@ -1,7 +1,7 @@
 // What a miss shows where one of its two openings makes two articles natural.
 import json
 import test_tabs { BrowserTab, css, open_tab }
-import ./pupil { answer, coach_says, open_at, open_saved, play_until, story }
+import ./pupil { answer, coach_says, last_lines, open_at, open_saved, play_until, saved, story }
 import ./rules/drill { Drill }
 
 with test_tabs
@@ -53,13 +53,13 @@ test "an old save opens with its scores, and its sentence waiting" {
 
 // The window's pair as it comes back, from a new miss and from an old save, in either order.
 fn window_revisit(starts_retold: Bool) -> BrowserTab {
-  saved = if each(true, false) {
+  text = if each(true, false) {
     old_save.utf8_lossy()
   } else {
     miss_the_window().stored(:local, "drill") else panic("nothing was saved")
   }
 
-  var drill = play_until(json.decode<Drill>(saved), it => {
+  var drill = play_until(json.decode<Drill>(text), it => {
     it.reading.place == :street and it.reading.to_come.is_empty()
   })
 
@@ -101,4 +101,30 @@ test "in a revisit, both natural articles count, and the page says so" {
   expect tab.texts(css(".revisit .also")) == ["Both are right here: a / the"]
   tab.click("Progress")
   expect tab.texts(css(".cards .badge")) == ["1 of 2"]
+}
+
+fn expect_nothing_that_could_be_rubbish(opening: [Text]) {
+  expect not opening.is_empty()
+  for word in ["glove", "drops", "picks up", "throws"] {
+    expect opening.filter(line => line.contains(word)) == []
+  }
+}
+
+test "rubbish is made new by an opening in which nothing is dropped or picked up" {
+  lines = each(
+    "Olia picks up the rubbish. Emma puts ? rubbish in a big bag.",
+    "Someone drops some rubbish. Olia picks up ? rubbish.",
+  )
+  tab = open_at(play_until(Drill(), drill => last_lines(drill) == lines))
+  tab.click("nothing")
+  tab.click("Yes")
+  opening = tab.texts(css(".retold li:not(.gapped)"))
+  expect_nothing_that_could_be_rubbish(opening)
+  expect articles(tab, ".retold") == ["–"] and tab.count(css(".also")) == 0
+
+  back = play_until(saved(tab), drill => drill.revisit?.contrast.retold == drill.puzzle())
+  tab.store(:local, "drill", json.encode(back))
+  expect tab.texts(css(".revisit .current li:not(.gapped)")) == opening
+  tab.click("nothing")
+  expect tab.texts(css(".accepted")) == ["nothing"]
 }
