@@ -40,7 +40,7 @@ const other_names: List<(Text, Text)> = [
   ("letter", "poem"),
   ("money", "coin"),
   ("music", "song"),
-  ("rubbish", "cardboard wood"),
+  ("rubbish", "cardboard glove wood"),
   ("teddy", "elephant unicorn"),
 ]
 
@@ -92,6 +92,11 @@ fn has_it_by_another_name(opening: Str, noun: Str) -> Bool {
     is_among(noun, things) and has_either_number(opening, name)
       or noun == name and things.words().list().any(thing => has_either_number(opening, thing))
   })
+}
+
+// Whatever is dropped, picked up or thrown may be the rubbish.
+fn could_be_the_rubbish(opening: Str, noun: Str) -> Bool {
+  noun == "rubbish" and ["drops", "picks up", "throws"].any(verb => has_word(opening, verb))
 }
 
 // The words in these lines that could refer to something else in them.
@@ -151,6 +156,7 @@ pub fn opinion_of(lines: [Text], phrase: Str, noun: Str) -> Opinion {
     :mentioned | :only_one => ["the"]
     :usual => a + ["the"] + nothing
     :new if has_it_by_another_name(opening, singular_of(noun)) => a + ["the"] + nothing
+    :new if could_be_the_rubbish(opening, noun) => ["the"] + nothing
     :new | :among_three | :among_several => a + nothing
   }
 

@@ -95,6 +95,11 @@ pub fn contrast(puzzle: Puzzle) -> Contrast {
     }
   }
 
+  // Neither side brings the thing in by another name, whatever stand-in the gap was saved with.
+  claim every line in result.told.opening + result.retold.opening {
+    not line.has_other_name_for(puzzle.noun())
+  }
+
   setting = puzzle.opening.filter(line => line.is_setting())
   known = with_thing_known(setting, puzzle.gap)
   is_known_already =

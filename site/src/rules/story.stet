@@ -77,6 +77,11 @@ pub fn Line.tells_about(self, phrase: Phrase) -> Bool {
   @mentions(phrase.noun) and (@topic.is_plural() or not phrase.is_plural())
 }
 
+// As "an atlas" may be "the book".
+pub fn Line.has_other_name_for(self, noun: Noun) -> Bool {
+  @topic.noun() is some(other) and other != noun and other.could_be(noun)
+}
+
 pub fn Line.is_setting(self) -> Bool { @topic is :place(_) }
 
 // A sentence that lacks its article. It holds no answer, since that depends on what comes before.
