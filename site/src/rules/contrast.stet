@@ -2,7 +2,7 @@
 import json { Json }
 import ./grammar { Puzzle, standing }
 import ./marking { correction, verdict }
-import ./story { Article, Gap, Line, a_or_an }
+import ./story { Article, Frame, Gap, Line, a_or_an }
 import ./words { Kind, Phrase }
 
 fn answers_differ(first: Puzzle, second: Puzzle) -> Bool {
@@ -61,6 +61,13 @@ fn with_thing_known(setting: [Line], gap: Gap) -> Puzzle {
   Puzzle { opening: setting + [Line { frame: gap.lead_in, topic: :one(gap.phrase) }], gap }
 }
 
+// The opening when there's no place and no stand-in. Rubbish has neither, since it's usual in the
+// playground, and whatever else is dropped or picked up could be the rubbish.
+const unrelated_line = Line {
+  frame: Frame { before: "There is ", after: " in a tree." },
+  topic: :one(Phrase { noun: :owl }),
+}
+
 // Something else is brought in instead, to show that being the second sentence isn't what matters.
 fn with_thing_unknown(setting: [Line], gap: Gap) -> Puzzle {
   noun = gap.phrase.noun
@@ -70,8 +77,10 @@ fn with_thing_unknown(setting: [Line], gap: Gap) -> Puzzle {
   }
 
   var opening: List<Line> = if from_setting == :new { setting } else { [] }
-  if gap.stand_in is some(other) and other.noun != noun {
+  if gap.stand_in is some(other) and not other.noun.could_be(noun) {
     opening.push(Line { frame: gap.lead_in, topic: :one(other) })
+  } else if from_setting == :usual {
+    opening.push(unrelated_line)
   }
 
   Puzzle { opening, gap }

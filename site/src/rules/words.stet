@@ -173,7 +173,7 @@ table can_be_called(thing: Noun, name: Noun) -> Bool {
   :poem                 | :email   => true
   :coin                 | :money   => true
   :song                 | :music   => true
-  :cardboard or :wood   | :rubbish => true
+  :cardboard or :glove or :wood   | :rubbish => true
   :elephant or :unicorn | :teddy   => true
   _                     | _        => false
 }
