@@ -2,6 +2,7 @@
 import json { Json }
 import ./grammar { Puzzle, standing }
 import ./marking { correction, verdict }
+import ./mending
 import ./story { Article, Frame, Gap, Line, a_or_an }
 import ./words { Kind, Phrase }
 
@@ -28,6 +29,17 @@ pub type Contrast { pub readonly told: Puzzle, pub readonly retold: Puzzle }
 pub Contrast is Json
 
 pub fn Contrast.reversed(self) -> Contrast { Contrast { told: @retold, retold: @told } }
+
+// The pair that takes this one's place, when it's from an old save.
+pub fn Contrast.mended(self) -> Contrast {
+  claim result.told.gap.phrase == @told.gap.phrase
+  claim result.told.reason() == @told.reason() and result.retold.reason() == @retold.reason()
+  claim every line in result.told.opening + result.retold.opening {
+    not line.has_other_name_for(@told.noun())
+  }
+
+  Contrast { told: mending.mended(@told), retold: mending.mended(@retold) }
+}
 
 // Whether she'd see the same two sides, in either order. A gap also carries a stand-in, which may
 // never be shown.
@@ -63,7 +75,7 @@ fn with_thing_known(setting: [Line], gap: Gap) -> Puzzle {
 
 // The opening when there's no place and no stand-in. Rubbish has neither, since it's usual in the
 // playground, and whatever else is dropped or picked up could be the rubbish.
-const unrelated_line = Line {
+pub const unrelated_line = Line {
   frame: Frame { before: "There is ", after: " in a tree." },
   topic: :one(Phrase { noun: :owl }),
 }

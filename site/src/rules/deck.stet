@@ -39,10 +39,11 @@ pub Deck is Json {
   fn upgrade(take old: DeckV1) -> Deck {
     claim has_each_pair_once(result.cards) and result.learned == old.learned
     claim every card in old.cards { result.holds(card.contrast) }
+    claim every kept in result.cards { old.cards.has(kept) }
 
     var cards = List<Card>()
     for i, card in old.cards {
-      invariant has_each_pair_once(cards)
+      invariant has_each_pair_once(cards) and cards.all(kept => old.cards.has(kept))
       invariant every done in old.cards[..i] { cards.any(kept => kept.is_for(done.contrast)) }
 
       cards.retain(earlier => not earlier.is_for(card.contrast))
@@ -57,6 +58,20 @@ data DeckV1 { cards: List<Card> = [], learned: Int = 0 }
 pub DeckV1 is Json
 
 pub fn Deck.new() -> Deck { Deck {} }
+
+// Mending may make two pairs the same, which is just what the first version's upgrade deals with.
+pub fn Deck.mended(self) -> Deck {
+  claim has_each_pair_once(result.cards) and result.learned == @learned
+  claim every card in @cards { result.holds(card.contrast.mended()) }
+
+  // A pair's turn and passes are those of a card that it came from.
+  claim every kept in result.cards {
+    @cards.any(card => kept == Card { ..card, contrast: card.contrast.mended() })
+  }
+
+  cards = @cards.map(card => Card { ..card, contrast: card.contrast.mended() })
+  Deck.upgrade(DeckV1 { cards, learned: @learned })
+}
 
 pub fn Deck.holds(self, contrast: Contrast) -> Bool { @cards.any(card => card.is_for(contrast)) }
 

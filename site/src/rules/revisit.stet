@@ -18,6 +18,13 @@ pub fn Revisit.half(self, is_second: Bool) -> read Puzzle {
 
 pub fn Revisit.puzzle(self) -> read Puzzle { @half(@is_second_half()) }
 
+// She's on the same side of the mended pair, and any answer that she has given is marked as it was.
+pub fn Revisit.mended(self) -> Revisit {
+  claim every phase: Phase { phase.fits(result.puzzle()) == phase.fits(@puzzle()) }
+
+  Revisit { ..self, contrast: @contrast.mended() }
+}
+
 // The contrast, with the half that she's on as its first side.
 pub fn Revisit.from_here(self) -> Contrast {
   claim result.told == @puzzle() and result.retold == @half(not @is_second_half())

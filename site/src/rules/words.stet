@@ -167,15 +167,15 @@ pub fn Noun.plural(self) -> Text {
 }
 
 table can_be_called(thing: Noun, name: Noun) -> Bool {
-  :atlas or :dictionary | :book    => true
-  :omelette             | :egg     => true
-  :email or :poem       | :letter  => true
-  :poem                 | :email   => true
-  :coin                 | :money   => true
-  :song                 | :music   => true
-  :cardboard or :glove or :wood   | :rubbish => true
-  :elephant or :unicorn | :teddy   => true
-  _                     | _        => false
+  :atlas or :dictionary         | :book    => true
+  :omelette                     | :egg     => true
+  :email or :poem               | :letter  => true
+  :poem                         | :email   => true
+  :coin                         | :money   => true
+  :song                         | :music   => true
+  :cardboard or :glove or :wood | :rubbish => true
+  :elephant or :unicorn         | :teddy   => true
+  _                             | _        => false
 }
 
 // Whether a reader might take the two for one thing, as in "Emma brings an atlas. Olia opens the
