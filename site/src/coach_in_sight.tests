@@ -1,4 +1,5 @@
 // Where the page scrolls to after an answer or a reply. These run in Chromium.
+import random { Rng }
 import test_tabs { BrowserTab, css, open_tab, wait }
 import ./pupil { coach_says, story }
 
@@ -48,4 +49,42 @@ test "the sentence about money is in sight with its question, and then so is the
   tap(tab, ["Yes"])
   expect coach_says(tab)[0] == "It was the situation."
   expect_in_sight(tab, first_line, 640)
+}
+
+fn scrolled(tab: BrowserTab) -> F64 { -tab.bounding_box(css(".page")).y }
+
+// She presses a key, so that the test itself scrolls nothing into view.
+fn expect_least_scrolling(tab: BrowserTab, edit rng: Rng, key: Str, height: Int) {
+  if rng.chance(0.5) { tab.scroll_by(css("html"), 0.0, F64(rng.between(-400, 400))) }
+  wait(1s)
+  before = scrolled(tab)
+  tab.press(key)
+  wait(1s)
+  expect_in_sight(tab, first_line, height)
+
+  // Each of the two keeps a small margin from the screen's edge.
+  buttons = tab.bounding_box(css(".replies, .next"))
+  room_below = F64(height) - buttons.y - buttons.height
+  is_coach_at_top = tab.bounding_box(css(".note")).y <= 12.0
+  expect room_below >= 0.0 or is_coach_at_top
+  if scrolled(tab) > before { expect room_below <= 17.0 }
+  if scrolled(tab) < before and key != "y" { expect is_coach_at_top }
+}
+
+test "after any answer or reply, the page scrolls just to the buttons, and never past the coach" {
+  set_time_limit(5m)
+  (width, height) = each((320, 568), (360, 640), (740, 330), (900, 400), (1280, 560), (1366, 650))
+  var rng = random.new(width), said = Set<Text>(), revisited = 0
+  tab = open_phone(width, height)
+  for _ in 0..24 {
+    revisited += tab.count(css(".revisit"))
+    expect_least_scrolling(tab, edit rng, "{rng.between(1, 4)}", height)
+    said.add(coach_says(tab)[0].first_bytes(3))
+    if tab.count(css(".reply")) > 0 { expect_least_scrolling(tab, edit rng, "y", height) }
+    tab.press("enter")
+    if tab.count(css(".story-end")) > 0 { tab.press("enter") }
+  }
+
+  expect tab.texts(css(".skill .figure"))[0].ends_with("of 24 right")
+  expect revisited > 0 and said == Set.of(["Yes", "Nea", "Not"])
 }
