@@ -1,7 +1,8 @@
 // Where the page scrolls to after an answer or a reply. These run in Chromium.
 import random { Rng }
 import test_tabs { BrowserTab, css, open_tab, wait }
-import ./pupil { coach_says, story }
+import ./pupil { coach_says, open_at, play_until, story }
+import ./rules/drill { Drill }
 
 with test_tabs
 
@@ -53,22 +54,29 @@ test "the sentence about money is in sight with its question, and then so is the
 
 fn scrolled(tab: BrowserTab) -> F64 { -tab.bounding_box(css(".page")).y }
 
-// She presses a key, so that the test itself scrolls nothing into view.
-fn expect_least_scrolling(tab: BrowserTab, edit rng: Rng, key: Str, height: Int) {
+fn scroll_at_random(tab: BrowserTab, edit rng: Rng) {
   if rng.chance(0.5) { tab.scroll_by(css("html"), 0.0, F64(rng.between(-400, 400))) }
+}
+
+// She presses a key, so that the test itself scrolls nothing into view.
+fn expect_least_scrolling(tab: BrowserTab, key: Str, height: Int) {
   wait(1s)
   before = scrolled(tab)
   tab.press(key)
   wait(1s)
   expect_in_sight(tab, first_line, height)
 
-  // Each of the two keeps a small margin from the screen's edge.
+  // Each keeps a small margin from the screen's edge. The largest is below Yes and No: 13 pixels of
+  // their note, and the 6 that it rises as it appears.
   buttons = tab.bounding_box(css(".replies, .next"))
   room_below = F64(height) - buttons.y - buttons.height
   is_coach_at_top = tab.bounding_box(css(".note")).y <= 12.0
   expect room_below >= 0.0 or is_coach_at_top
-  if scrolled(tab) > before { expect room_below <= 17.0 }
-  if scrolled(tab) < before and key != "y" { expect is_coach_at_top }
+  if scrolled(tab) > before { expect room_below <= 20.0 }
+
+  // An answer removes the reminder, which can shorten the page, and a reply removes her choices.
+  is_at_end = tab.bounding_box(css(".page")).height - scrolled(tab) <= F64(height) + 1.0
+  if scrolled(tab) < before and key != "y" { expect is_coach_at_top or is_at_end }
 }
 
 test "after any answer or reply, the page scrolls just to the buttons, and never past the coach" {
@@ -78,13 +86,40 @@ test "after any answer or reply, the page scrolls just to the buttons, and never
   tab = open_phone(width, height)
   for _ in 0..24 {
     revisited += tab.count(css(".revisit"))
-    expect_least_scrolling(tab, edit rng, "{rng.between(1, 4)}", height)
+    scroll_at_random(tab, edit rng)
+    expect_least_scrolling(tab, "{rng.between(1, 4)}", height)
     said.add(coach_says(tab)[0].first_bytes(3))
-    if tab.count(css(".reply")) > 0 { expect_least_scrolling(tab, edit rng, "y", height) }
+    if tab.count(css(".reply")) > 0 {
+      scroll_at_random(tab, edit rng)
+      expect_least_scrolling(tab, "y", height)
+    }
+
     tab.press("enter")
     if tab.count(css(".story-end")) > 0 { tab.press("enter") }
   }
 
   expect tab.texts(css(".skill .figure"))[0].ends_with("of 24 right")
   expect revisited > 0 and said == Set.of(["Yes", "Nea", "Not"])
+}
+
+test "a double click on an answer doesn't press Yes, No or Next when they come under it" {
+  tab = open_phone(360, 640)
+  tap(tab, ["an", "Next", "the", "Next"])
+  tab.double_click(each("a", "the", "nothing"))
+  wait(1s)
+  expect tab.count(css(".tile:disabled")) == 4
+}
+
+// Beside a long story the coach sticks to the top of the screen, and doesn't move as the page does.
+test "the buttons come into sight even if she has scrolled back to read a long story" {
+  set_time_limit(5m)
+  (width, height) = each((900, 400), (1280, 480))
+  key = each("1", "2", "3", "4")
+  tab = open_at(play_until(Drill(), drill => {
+    drill.puzzle().opening.size >= 12 and drill.puzzle().reason() == :new_thing
+  }))
+
+  tab.resize(width, height)
+  tab.scroll_by(css("html"), 0.0, -2000.0)
+  expect_least_scrolling(tab, key, height)
 }

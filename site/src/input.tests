@@ -112,3 +112,12 @@ test "random clicks and keys break nothing" {
   set_time_limit(120s)
   open_tab("/").run_random_steps(80)
 }
+
+test "the coach doesn't take the focus from the tabs, as the arrow keys come back to the story" {
+  tab = open_tab("/")
+  for key in each("1", "3", "3 y").words() { tab.press(key) }
+  tab.click("Try it")
+  tab.press("left")
+  wait(1s)
+  expect tab.count(css(".note")) == 1 and tab.is_focused("Story")
+}

@@ -7,11 +7,19 @@
   margin-top: -1rem;
 }
 
+/* The page scrolls to this mark, since the response itself may be taller than the screen. */
+.start {
+  position: absolute;
+  scroll-margin: 0.5rem;
+}
+
 .replies {
   display: grid;
   grid-template-columns: 1fr 1fr;
   gap: 0.6rem;
   margin-top: 0.3rem;
+  /* As far as the bottom of their note. */
+  scroll-margin: 0.8rem;
 }
 
 .reply {

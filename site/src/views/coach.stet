@@ -2,6 +2,7 @@
 import icons { Icon }
 import ../rules/grammar { Puzzle }
 import ../rules/marking { question }
+import ../rules/phase { Phase }
 import ../rules/story { Article }
 import ../state
 import ../wording { ask, both, first_sound, praise, why }
@@ -11,28 +12,59 @@ import ./say { Say }
 import ./sound_tip { SoundTip }
 
 pub view Coach() {
+  // The phase that the coach appeared in, until she moves on. Only that is left to `autofocus`,
+  // which scrolls too far, but knows to leave the focus with the tabs while she arrows through
+  // them.
+  var first_phase: Phase? = state.drill.phase
+
+  // This goes down only as far as it takes to show the buttons, and back up if that has hidden the
+  // start of what's said. A browser scrolls to what it focuses, so that has to be in sight first.
+  task show_response {
+    restart on state.drill.phase
+
+    if @first_phase == state.drill.phase { return }
+    @first_phase = none
+    if state.drill.phase == :choosing { return }
+
+    await next_draw()
+    is_marked = state.drill.phase is :marked(_)
+    show_buttons(if state.drill.phase.shows_answer() { "next" } else { "replies" })
+    if is_marked { Window.focus("next") }
+    Window.scroll_into_view("response-start")
+    if not is_marked { Window.focus("note") }
+  }
+
   puzzle = state.drill.puzzle()
   phase = state.drill.phase
+  is_first = @first_phase == phase
 
   <section class="panel coach" aria-label="Coach">
     if phase is not :explained(_, _) {
       <Choices puzzle={puzzle} chosen={phase.choice()} shows_answers={phase.shows_answer()}/>
     }
     <div class="response" aria-live="polite">
+      if phase != :choosing { <span class="start" id="response-start"></span> }
       match phase {
         :choosing | :story_over(_) => {}
         :marked(choice) if puzzle.accepts(choice) => <Praise puzzle={puzzle} choice={choice}/>
         :marked(_) => <SoundTip phrase={puzzle.gap.phrase}/>
-        :questioned(choice) => <Question puzzle={puzzle} choice={choice}/>
+        :questioned(choice) => <Question puzzle={puzzle} choice={choice} takes_focus={is_first}/>
         :explained(choice, reply) => <Rewrite
           contrast={state.drill.contrast()}
           choice={choice}
           reply={reply}
+          takes_focus={is_first}
         />
       }
     </div>
-    if phase.shows_answer() { <Next takes_focus={phase is :marked(_)}/> }
+    if phase.shows_answer() { <Next takes_focus={is_first and phase is :marked(_)}/> }
   </section>
+}
+
+// Beside a long story the coach is sticky, so a scroll may leave it where it was. Each try moves
+// the page by at least the buttons' margin, and does nothing once they're in sight.
+fn show_buttons(id: Str) {
+  for _ in 0..40 { Window.scroll_into_view(id) }
 }
 
 view Praise(puzzle: Puzzle, choice: Article) {
@@ -43,8 +75,8 @@ view Praise(puzzle: Puzzle, choice: Article) {
   </div>
 }
 
-view Question(puzzle: Puzzle, choice: Article) {
-  <div class="note asking" tabindex="-1" autofocus>
+view Question(puzzle: Puzzle, choice: Article, takes_focus: Bool) {
+  <div class="note asking" id="note" tabindex="-1" autofocus={takes_focus}>
     <p>
       <Say
         wording={both(
@@ -54,7 +86,7 @@ view Question(puzzle: Puzzle, choice: Article) {
       />
     </p>
     <h3><Say wording={ask(question(puzzle, choice), puzzle)}/></h3>
-    <div class="replies">
+    <div class="replies" id="replies">
       <button class="reply" data-key="Y" aria-label="Yes" on.click={state.reply(true)}>
         <Say wording={both("Yes", "Так")}/>
       </button>
@@ -70,6 +102,7 @@ view Question(puzzle: Puzzle, choice: Article) {
 pub view Next(label: Str = "Next", takes_focus: Bool = true) {
   <button
     class="primary next"
+    id="next"
     autofocus={takes_focus}
     on.click={state.go_on()}
     on.keydown.enter={if event.repeat { event.prevent_default() }}

@@ -7,13 +7,14 @@ import ../wording { both, facts, finding, why }
 import ./opening { Opening }
 import ./say { Say }
 
-pub view Rewrite(contrast: Contrast, choice: Article, reply: Bool) {
+pub view Rewrite(contrast: Contrast, choice: Article, reply: Bool, takes_focus: Bool) {
   (told, retold) = (contrast.told, contrast.retold)
 
   <div
     class="note"
+    id="note"
     tabindex="-1"
-    autofocus
+    autofocus={takes_focus}
     on.keydown.enter.prevent={if not event.repeat { state.go_on() }}
   >
     <h3><Say wording={finding(diagnose(told, choice, reply))}/></h3>
