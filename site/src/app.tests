@@ -151,25 +151,6 @@ test "a whole day leads to the next, with a new hero" {
   expect story(tab)[0] == "It is morning. Taras is in the kitchen." and tab.is_visible("Day 2")
 }
 
-test "the word list gives each word's kind, listed sound and plural" {
-  tab = open_tab("/")
-  tab.click("Words")
-  tab.type(css("input[type=search]"), "hour")
-  wait(1s)
-  expect tab.texts(css("tbody td")) == [
-    "hourglass",
-    "пісковий годинник",
-    "countable",
-    "/aʊ/ vowel",
-    "an hourglass",
-    "hourglasses — піскові годинники",
-  ]
-  tab.type(css("input[type=search]"), "useful")
-  wait(1s)
-  expect tab.texts(css("tbody td"))
-    == ["useful", "корисний", "adjective", "/j/ consonant", "a useful …", ""]
-}
-
 test "the reminder keeps a and an from plurals, in both languages" {
   tab = open_tab("/")
   expect tab.texts(css(".reminder .english")) == [

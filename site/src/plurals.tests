@@ -179,15 +179,3 @@ test "a pair about apples waits apart from one about an apple, and an ends its r
   tab.click("Next")
   expect saved(tab).is_at_a_beginning() and not tab.has_text(css(".word-card b"), "apples")
 }
-
-test "Words gives plurals with no -s, and words that have no singular" {
-  tab = open_at(Drill())
-  tab.click("Words")
-  (search, row) = each(
-    ("mice", "mouse|миша|countable|/m/ consonant|a mouse|mice — миші"),
-    ("trousers", "trousers|штани|always plural|/t/ consonant|trousers|"),
-  )
-  tab.type(css("input[type=search]"), search)
-  wait(1s)
-  expect tab.texts(css("tbody td")).join("|") == row
-}

@@ -158,3 +158,26 @@ test "steps that couldn't be saved aren't undone by an older save, and are saved
   tab.reload()
   expect scores(tab)[0] == "4 of 4 right"
 }
+
+test "a first story with five misses, each replied to with No, is summed up and counted" {
+  tab = open_tab("/")
+  for choice in ["the", "a", "the", "a"] { miss(tab, choice, "No") }
+  answer(tab, ["a", "the", "a"])
+  miss(tab, "a", "No")
+  expect tab.texts(css(".result .english"))
+    == ["3 of 8 right first time.", "5 sentences will come back for another try."]
+  expect scores(tab) == ["3 of 8 right", "2 of 2 right"]
+  tab.click("Progress")
+  expect bars(tab) == ["0", "3", "2"]
+}
+
+test "starting over forgets the place that she chose, and leaves Ukrainian off" {
+  tab = open_tab("/")
+  for label in ["Українська", "the", "Lunch"] { tab.click(label) }
+  expect tab.count(css(".chosen")) == 1 and tab.count(css(".up-next")) == 1
+  for label in ["Progress", "Start over", "Erase", "Story"] { tab.click(label) }
+  expect story(tab).last() == "Olia washes ? apple."
+  expect tab.count(css(".chosen, .up-next")) == 0
+  expect scores(tab) == ["No answers yet", "No answers yet"]
+  expect not tab.is_checked("Українська") and not tab.is_visible("яблуко")
+}

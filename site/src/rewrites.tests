@@ -128,3 +128,17 @@ test "rubbish is made new by an opening in which nothing is dropped or picked up
   tab.click("nothing")
   expect tab.texts(css(".accepted")) == ["nothing"]
 }
+
+test "music that she has made up takes only the, and nothing after just the line about the bedroom" {
+  lines = "Olia makes up some music. Olia records ? music on her tablet."
+  tab = open_at(play_until(Drill(), drill => last_lines(drill) == lines))
+  tab.click("nothing")
+  expect coach_says(tab)[1] == "Has the story told us about this music before?"
+  tab.click("Yes")
+  expect coach_says(tab)[0] == "You knew that! Only the little word slipped."
+  expect tab.texts(css(".retold li"))
+    == ["It is evening. Olia is upstairs in the bedroom.", "Olia records – music on her tablet."]
+  expect tab.count(css(".also")) == 0
+  tab.click("Next")
+  expect story(tab).has("Olia records the music on her tablet.")
+}

@@ -96,3 +96,26 @@ test "the reader accepts the same articles as the page, for every word after eve
   word = each(words_to_try)
   for start in starts_for(word) { expect_reader_agrees(experiment(word, start)) }
 }
+
+fn reason(tab: BrowserTab) -> Text { tab.texts(css(".result p .english")).join("") }
+
+test "the sun is the only one, until a planet has three or the story brings one in" {
+  tab = try_word("sun")
+  expect after(tab, "Olia is in the street.") == "Olia takes a photo of the sun."
+  expect reason(tab) == "There is only one sun here: “the”."
+  expect after(tab, "Olia is on a planet with three suns.") == "Olia takes a photo of a sun."
+  expect after(tab, "Olia is on a planet with a sun.") == "Olia takes a photo of the sun."
+  expect reason(tab) == "We already know this sun: “the”."
+}
+
+test "milk is never three, is usual in the kitchen, and takes only the after a mention" {
+  tab = try_word("milk")
+  openings = tab.texts(css(".starts button"))
+  expect openings.size == 4 and not openings.any(opening => opening.contains("three"))
+  expect after(tab, "Olia is in the street.") == "Olia takes a photo of – milk."
+  expect tab.count(css(".also")) == 0
+  expect after(tab, "Olia is in the kitchen.") == "Olia takes a photo of the milk."
+  expect tab.texts(css(".also")) == ["Both are right here: the / nothing"]
+  expect after(tab, "Olia sees some milk.") == "Olia takes a photo of the milk."
+  expect tab.count(css(".also")) == 0
+}
