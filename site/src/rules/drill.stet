@@ -232,7 +232,7 @@ pub fn Drill.puzzle(self) -> read Puzzle { puzzle_on_page(@reading, @revisit) }
 // Whether she's on the first gap of a story or of a revisit.
 pub fn Drill.is_at_a_beginning(self) -> Bool {
   if @revisit is some(revisit) {
-    not revisit.is_second_half()
+    not revisit.is_on_second_side()
   } else {
     @reading.verdicts.is_empty()
   }
@@ -289,7 +289,7 @@ pub fn Drill.choose(edit self, choice: Article) {
         @deck.follows_miss(old @deck, @contrast(), @gaps_answered(), is_in_story: true)
       some(revisit) if is_miss =>
         @deck.follows_miss(old @deck, revisit.contrast, @gaps_answered(), is_in_story: false)
-      some(revisit) if revisit.is_second_half() =>
+      some(revisit) if revisit.is_on_second_side() =>
         @deck.follows_pass(old @deck, revisit.contrast, @gaps_answered())
       else => @deck == old @deck
     }
@@ -314,7 +314,7 @@ pub fn Drill.choose(edit self, choice: Article) {
   match @revisit {
     none => if marked == :miss { @deck.miss(@contrast(), now, is_in_story: true) }
     some(revisit) if marked == :miss => @deck.miss(revisit.contrast, now)
-    some(revisit) => if revisit.is_second_half() { @deck.pass(revisit.contrast, now) }
+    some(revisit) => if revisit.is_on_second_side() { @deck.pass(revisit.contrast, now) }
   }
 }
 
@@ -381,7 +381,7 @@ pub fn Drill.go_on(edit self, seed: Int) {
     (:choosing | :questioned(_), _) => true
     (:marked(choice) | :explained(choice, _), none) if old @chosen_place is none =>
       @follows_gap(old self, choice)
-    (:marked(choice), some(revisit)) if not revisit.is_second_half() => self == Drill {
+    (:marked(choice), some(revisit)) if not revisit.is_on_second_side() => self == Drill {
       ..old self,
       phase: :choosing,
       revisit: Revisit { ..revisit, first_answer: correction(revisit.puzzle(), choice) },
@@ -399,7 +399,7 @@ pub fn Drill.go_on(edit self, seed: Int) {
     }
     // A miss ends a revisit, since its explanation has shown both answers.
     :explained(_, _) => @begin_next(seed)
-    :marked(choice) => @leave_half(choice, seed)
+    :marked(choice) => @leave_side(choice, seed)
     :story_over(_) => @leave_story(seed)
   }
 }
@@ -433,7 +433,7 @@ pub fn Drill.choose_place(edit self, place: Place, seed: Int) {
     true
   } else if old @phase is :marked(choice)
       and old @revisit is some(revisit)
-      and not revisit.is_second_half() {
+      and not revisit.is_on_second_side() {
     self == Drill {
       ..asked,
       phase: :choosing,
@@ -484,7 +484,7 @@ spec fn Drill.follows_break(
     some(revisit) => (is_new_miss_due or has_room)
       and @revisits_since_story == pairs_had + 1
       and @new_misses_since_story == new_misses_had + Int(is_new_miss_due)
-      and not revisit.is_second_half()
+      and not revisit.is_on_second_side()
       and due.any(card => {
         card.contrast == revisit.contrast
           and card.is_new_miss == is_new_miss_due
@@ -526,8 +526,8 @@ fn Drill.leave_story(edit self, seed: Int) {
   @begin_next(seed)
 }
 
-fn Drill.leave_half(edit self, choice: Article, seed: Int) {
-  if edit @revisit is some(revisit) and not revisit.is_second_half() {
+fn Drill.leave_side(edit self, choice: Article, seed: Int) {
+  if edit @revisit is some(revisit) and not revisit.is_on_second_side() {
     revisit.first_answer = correction(revisit.puzzle(), choice)
     @phase = :choosing
   } else {
@@ -585,7 +585,7 @@ pub fn a_pass_needs_both_sides(
   drill.choose(first)
   drill.reply(reply)
   drill.go_on(seed)
-  if verdict(revisit.half(false), first) == :miss {
+  if verdict(revisit.side(false), first) == :miss {
     return proof_only(
       drill.deck.follows_miss(before, pair, now + 1, is_in_story: false)
         and drill.is_at_a_beginning()
@@ -596,13 +596,13 @@ pub fn a_pass_needs_both_sides(
   prove drill.phase == :choosing and drill.deck == before and drill.gaps_answered() == now + 1
   prove drill.revisit is some(next)
     and next.contrast == pair
-    and next.is_second_half()
-    and drill.puzzle() == revisit.half(true)
+    and next.is_on_second_side()
+    and drill.puzzle() == revisit.side(true)
   drill.choose(second)
 
   // Her second answer settles the deck, and the steps after it leave that alone.
   spec marked_deck = drill.deck
-  prove if verdict(revisit.half(true), second) == :miss {
+  prove if verdict(revisit.side(true), second) == :miss {
     marked_deck.follows_miss(before, pair, now + 2, is_in_story: false)
   } else {
     marked_deck.follows_pass(before, pair, now + 2)
@@ -613,7 +613,7 @@ pub fn a_pass_needs_both_sides(
   prove drill.deck == marked_deck and drill.is_at_a_beginning()
   proof_only(
     drill.is_at_a_beginning()
-      and if verdict(revisit.half(true), second) == :miss {
+      and if verdict(revisit.side(true), second) == :miss {
         drill.deck.follows_miss(before, pair, now + 2, is_in_story: false)
       } else {
         drill.deck.follows_pass(before, pair, now + 2)

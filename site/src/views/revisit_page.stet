@@ -8,7 +8,7 @@ import ./say { Say }
 pub view RevisitPage(revisit: Revisit, phase: Phase) {
   puzzle = revisit.puzzle()
   (written, struck) = (phase.written(puzzle), phase.struck(puzzle))
-  is_second = revisit.is_second_half()
+  is_second = revisit.is_on_second_side()
 
   <section class="panel revisit" aria-label="Revisit">
     <h2>
@@ -23,7 +23,7 @@ pub view RevisitPage(revisit: Revisit, phase: Phase) {
       class={if is_second { "done" } else { "current" }}
       title={both("First opening", "Перший початок")}
       gap_id={if is_second { none } else { "gap" }}
-      puzzle={revisit.half(false)}
+      puzzle={revisit.side(false)}
       written={revisit.first_written(phase)}
       struck={if is_second { none } else { struck }}
     />
@@ -31,7 +31,7 @@ pub view RevisitPage(revisit: Revisit, phase: Phase) {
       class={if is_second { "current" } else { "waiting" }}
       title={both("Second opening", "Другий початок")}
       gap_id={if is_second { "gap" } else { none }}
-      puzzle={revisit.half(true)}
+      puzzle={revisit.side(true)}
       written={if is_second { written } else { none }}
       struck={if is_second { struck } else { none }}
     />
