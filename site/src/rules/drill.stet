@@ -14,6 +14,8 @@ import ./revisit { Revisit }
 import ./scores { Causes, Scores }
 import ./story { Article }
 
+part drill_save, drill_spec
+
 // A break may go over this for new misses, and for its first older pair.
 const usual_revisits_between_stories = 3
 
@@ -49,175 +51,6 @@ pub type Drill {
     }
   }
 
-// She's at the first gap of a story in that place, or else it's still to come and her last story
-// has gone no further. Either way it's the same day, with the same child.
-pub spec fn Drill.heads_for(self, place: Place, before: Drill) -> Bool {
-  @day == before.day
-    and @reading.cast.hero == before.reading.cast.hero
-    and if @chosen_place is none {
-      @reading.place == place
-        and @reading.verdicts.is_empty()
-        and @revisit is none
-        and @phase == :choosing
-    } else {
-      @chosen_place == place and @reading == before.reading
-    }
-}
-
-// No count has gone down, and a pair has left the deck only by being learned.
-pub spec fn Drill.keeps_progress_of(self, before: Drill) -> Bool {
-  @day >= before.day
-    and @scores.meaning.right >= before.scores.meaning.right
-    and @scores.meaning.tried >= before.scores.meaning.tried
-    and @scores.sound.right >= before.scores.sound.right
-    and @scores.sound.tried >= before.scores.sound.tried
-    and every cause: Cause { @causes.count(cause) >= before.causes.count(cause) }
-    and @deck.learned >= before.deck.learned
-    and every card in before.deck.cards {
-      @deck.holds(card.contrast)
-        or @deck.learned > before.deck.learned
-          and before.revisit is some(revisit)
-          and card.is_for(revisit.contrast)
-    }
-}
-
-pub Drill is Json {
-  is_saved = true
-  version = 4
-
-  // The third version's pairs may mark good English wrong. One that's on the page is mended too, so
-  // that her answers still count for its card. Her story is left to finish as it was.
-  fn upgrade(take old: DrillV3) -> Drill {
-    Drill {
-      day: old.day,
-      reading: old.reading,
-      revisit: old.revisit.map(open => open.mended()),
-      revisits_since_story: old.revisits_since_story,
-      new_misses_since_story: old.new_misses_since_story,
-      deck: old.deck.mended(),
-      phase: old.phase,
-      scores: old.scores,
-      causes: old.causes,
-      focus: old.focus,
-      chosen_place: old.chosen_place,
-    }
-  }
-}
-
-type DrillV3 {
-  day: Size = 1,
-  reading: Reading,
-  revisit: Revisit? = none,
-  revisits_since_story: Int = 0,
-  new_misses_since_story: Int = 0,
-  deck: Deck = Deck(),
-  phase: Phase = :choosing,
-  scores: Scores = Scores {},
-  causes: Causes = Causes {},
-  focus: Focus = :anything,
-  chosen_place: Place? = none,
-}
-  claim if @revisit is some(revisit) {
-    @phase.fits(revisit.puzzle()) and @phase is not :story_over(_)
-  } else {
-    @phase.fits(@reading.puzzle)
-  }
-
-pub DrillV3 is Json {
-  version = 3
-
-  // For one of three, the second version asked "Can you count it?", whose true reply is yes.
-  // Today's question has the opposite one, so her reply is turned round, to stay as right as it
-  // was.
-  fn upgrade(take old: DrillV2) -> DrillV3 {
-    puzzle = puzzle_on_page(old.reading, old.revisit)
-    phase = match old.phase {
-      :explained(choice, reply) if question(puzzle, choice) == :is_it_plural =>
-        Phase.explained(choice, not reply)
-      else => old.phase
-    }
-
-    DrillV3 {
-      day: old.day,
-      reading: old.reading,
-      revisit: old.revisit,
-      revisits_since_story: old.revisits_since_story,
-      new_misses_since_story: old.new_misses_since_story,
-      deck: old.deck,
-      phase,
-      scores: old.scores,
-      causes: old.causes,
-      focus: old.focus,
-    }
-  }
-}
-
-type DrillV2 {
-  day: Size = 1,
-  reading: Reading,
-  revisit: Revisit? = none,
-  revisits_since_story: Int = 0,
-  new_misses_since_story: Int = 0,
-  deck: Deck = Deck(),
-  phase: Phase = :choosing,
-  scores: Scores = Scores {},
-  causes: Causes = Causes {},
-  focus: Focus = :anything,
-}
-  claim @phase.fits(puzzle_on_page(@reading, @revisit))
-  claim @phase is not :story_over(_) or @revisit is none
-
-pub DrillV2 is Json {
-  version = 2
-
-  // The first version may be asking about a "miss" that now counts, such as "wipes paint". She's
-  // then told that she was right. Her scores and her pairs stay as they were saved.
-  fn upgrade(take old: DrillV1) -> DrillV2 {
-    puzzle = puzzle_on_page(old.reading, old.revisit)
-    phase = match old.phase {
-      :questioned(choice) | :explained(choice, _) if not old.phase.fits(puzzle) =>
-        Phase.marked(choice)
-      else => old.phase
-    }
-
-    DrillV2 {
-      day: old.day,
-      reading: old.reading,
-      revisit: old.revisit,
-      revisits_since_story: old.revisits_since_story,
-      deck: old.deck,
-      phase,
-      scores: old.scores,
-      causes: old.causes,
-      focus: old.focus,
-    }
-  }
-}
-
-// This keeps Drill's claim about the phase, apart from the part that the upgrade mends.
-type DrillV1 {
-  day: Size = 1,
-  reading: Reading,
-  revisit: Revisit? = none,
-  revisits_since_story: Int = 0,
-  deck: Deck = Deck(),
-  phase: Phase = :choosing,
-  scores: Scores = Scores {},
-  causes: Causes = Causes {},
-  focus: Focus = :anything,
-}
-  where match phase {
-    :marked(_) => phase.fits(puzzle_on_page(reading, revisit))
-    :story_over(_) => revisit is none
-    else => true
-  }
-
-pub DrillV1 is Json
-
-fn puzzle_on_page(reading: Reading, revisit: Revisit?) -> read Puzzle {
-  if revisit is some(open) { open.puzzle() } else { reading.puzzle }
-}
-
 // Everyone begins with the same story, which was picked for having one of each kind of gap, apart
 // from a plural.
 const first_seed = 74
@@ -228,6 +61,10 @@ pub fn Drill.new() -> Drill {
 }
 
 pub fn Drill.puzzle(self) -> read Puzzle { puzzle_on_page(@reading, @revisit) }
+
+fn puzzle_on_page(reading: Reading, revisit: Revisit?) -> read Puzzle {
+  if revisit is some(open) { open.puzzle() } else { reading.puzzle }
+}
 
 // Whether she's on the first gap of a story or of a revisit.
 pub fn Drill.is_at_a_beginning(self) -> Bool {
@@ -449,62 +286,6 @@ pub fn Drill.choose_place(edit self, place: Place, seed: Int) {
   if @phase == :choosing and @revisit is none { @leave_story(seed) } else { @go_on(seed) }
 }
 
-// A new story may be in the same place as the last.
-spec fn Drill.has_new_story(self, before: Drill) -> Bool {
-  @reading.place != before.reading.place
-    or @reading != before.reading and @reading.verdicts.is_empty()
-}
-
-// After a story's gap, the story goes on with her answer in it, corrected if need be, or it ends.
-spec fn Drill.follows_gap(self, before: Drill, choice: Article) -> Bool {
-  was = before.reading
-  next = was.to_come.first() else return self == Drill { ..before, phase: :story_over(choice) }
-  self == Drill { ..before, phase: :choosing, reading: @reading }
-    and @reading.puzzle.gap == next.gap
-    and @reading.puzzle.opening
-      == was.puzzle.opening + [was.puzzle.gap.filled(correction(was.puzzle, choice))] + next.lines
-}
-
-// After a story or a revisit, the earliest new miss that's due comes back from its first side. Or
-// else the older pair that has been due longest does, if this break has had fewer than three pairs
-// or no older one. Or else the next story begins, with her focus in it. It's where she chose, if
-// she did, and otherwise in the next place, which after Evening is in a new day.
-spec fn Drill.follows_break(
-  self,
-  before: Drill,
-  pairs_had: Int,
-  new_misses_had: Int,
-  seed: Int,
-) -> Bool {
-  due = before.deck.cards.filter(card => card.due <= before.gaps_answered())
-  is_new_miss_due = due.any(card => card.is_new_miss)
-  has_room = pairs_had < 3 or pairs_had - new_misses_had <= 0
-  place = before.chosen_place else before.reading.place.next()
-  @phase == :choosing and match @revisit {
-    some(revisit) => (is_new_miss_due or has_room)
-      and @revisits_since_story == pairs_had + 1
-      and @new_misses_since_story == new_misses_had + Int(is_new_miss_due)
-      and not revisit.is_on_second_side()
-      and due.any(card => {
-        card.contrast == revisit.contrast
-          and card.is_new_miss == is_new_miss_due
-          and due.all(other => other.is_new_miss != is_new_miss_due or card.due <= other.due)
-      })
-      and (@reading, @focus, @day) == (before.reading, before.focus, before.day)
-      and @chosen_place == before.chosen_place
-    none => not is_new_miss_due
-      and (due.is_empty() or not has_room)
-      and @reading == Reading(place, @reading.cast, before.focus, seed)
-      and @focus == :anything
-      and @chosen_place is none
-      and if before.chosen_place is none and before.reading.place == :bedroom {
-        @day == before.day + 1
-      } else {
-        (@day, @reading.cast.hero) == (before.day, before.reading.cast.hero)
-      }
-  }
-}
-
 fn Drill.leave_gap(edit self, choice: Article) {
   proved require @revisit is none
 
@@ -566,57 +347,4 @@ fn Drill.begin_story(edit self, seed: Int) {
   @reading = Reading(place, Cast { hero, friend }, @focus, seed)
   @focus = :anything
   @chosen_place = none
-}
-
-// A whole revisit passes its pair just if she misses neither side. The wrong one of "a" and "an"
-// isn't a miss, since that's the other skill.
-pub fn a_pass_needs_both_sides(
-  take drill: Drill,
-  first: Article,
-  second: Article,
-  reply: Bool,
-  seed: Int,
-) -> ProofOnly<Bool> {
-  require drill.phase == :choosing and drill.is_at_a_beginning()
-  claim result
-
-  revisit = copy drill.revisit else return proof_only(true)
-  (pair, before, now) = (revisit.contrast, copy drill.deck, drill.gaps_answered())
-  drill.choose(first)
-  drill.reply(reply)
-  drill.go_on(seed)
-  if verdict(revisit.side(false), first) == :miss {
-    return proof_only(
-      drill.deck.follows_miss(before, pair, now + 1, is_in_story: false)
-        and drill.is_at_a_beginning()
-    )
-  }
-
-  // She's now on the other side of the same pair, and the deck is as it was.
-  prove drill.phase == :choosing and drill.deck == before and drill.gaps_answered() == now + 1
-  prove drill.revisit is some(next)
-    and next.contrast == pair
-    and next.is_on_second_side()
-    and drill.puzzle() == revisit.side(true)
-  drill.choose(second)
-
-  // Her second answer settles the deck, and the steps after it leave that alone.
-  spec marked_deck = drill.deck
-  prove if verdict(revisit.side(true), second) == :miss {
-    marked_deck.follows_miss(before, pair, now + 2, is_in_story: false)
-  } else {
-    marked_deck.follows_pass(before, pair, now + 2)
-  }
-
-  drill.reply(reply)
-  drill.go_on(seed)
-  prove drill.deck == marked_deck and drill.is_at_a_beginning()
-  proof_only(
-    drill.is_at_a_beginning()
-      and if verdict(revisit.side(true), second) == :miss {
-        drill.deck.follows_miss(before, pair, now + 2, is_in_story: false)
-      } else {
-        drill.deck.follows_pass(before, pair, now + 2)
-      }
-  )
 }
