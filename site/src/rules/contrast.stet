@@ -2,9 +2,9 @@
 import json { Json }
 import ./grammar { Puzzle, standing }
 import ./marking { correction, verdict }
-import ./mending
+import ./places { Place, usually_has }
 import ./story { Article, Frame, Gap, Line, a_or_an }
-import ./words { Kind, Phrase }
+import ./words { Kind, Noun, Phrase }
 
 fn answers_differ(first: Puzzle, second: Puzzle) -> Bool {
   first.accepts(:the) != second.accepts(:the)
@@ -30,15 +30,13 @@ pub Contrast is Json
 
 pub fn Contrast.reversed(self) -> Contrast { Contrast { told: @retold, retold: @told } }
 
-// The pair that takes this one's place, when it's from an old save.
-pub fn Contrast.mended(self) -> Contrast {
-  claim result.told.gap.phrase == @told.gap.phrase
-  claim result.told.reason() == @told.reason() and result.retold.reason() == @retold.reason()
-  claim every line in result.told.opening + result.retold.opening {
-    not line.has_other_name_for(@told.noun())
-  }
+// The same contrast in other words: each side is about the same phrase, for the same reason.
+pub fn Contrast.reworded(self, take told: Puzzle, take retold: Puzzle) -> Contrast {
+  proved require told.gap == retold.gap
+  proved require told.gap.phrase == @told.gap.phrase and told.gap.takes_part == @told.gap.takes_part
+  proved require told.standing() == @told.standing() and retold.standing() == @retold.standing()
 
-  Contrast { told: mending.mended(@told), retold: mending.mended(@retold) }
+  Contrast { told, retold }
 }
 
 // Whether she'd see the same two sides, in either order. A gap also carries a stand-in, which may
@@ -73,11 +71,17 @@ fn with_thing_known(setting: [Line], gap: Gap) -> Puzzle {
   Puzzle { opening: setting + [Line { frame: gap.lead_in, topic: :one(gap.phrase) }], gap }
 }
 
-// The opening when there's no place and no stand-in. Rubbish has neither, since it's usual in the
-// playground, and whatever else is dropped or picked up could be the rubbish.
-pub const unrelated_line = Line {
+const unrelated_line = Line {
   frame: Frame { before: "There is ", after: " in a tree." },
   topic: :one(Phrase { noun: :owl }),
+}
+
+// To make something usual new, the line about the place has to go. If it has no stand-in either,
+// its opening would be empty, and gets a line that has nothing to do with it. That happens to
+// rubbish, since whatever else is dropped or picked up could be the rubbish.
+pub fn or_unrelated_line(take opening: List<Line>, noun: Noun) -> List<Line> {
+  is_usual_somewhere = Place.all.any(place => usually_has(place, noun))
+  if opening.is_empty() and is_usual_somewhere { [unrelated_line] } else { opening }
 }
 
 // Something else is brought in instead, to show that being the second sentence isn't what matters.
@@ -91,11 +95,9 @@ fn with_thing_unknown(setting: [Line], gap: Gap) -> Puzzle {
   var opening: List<Line> = if from_setting == :new { setting } else { [] }
   if gap.stand_in is some(other) and not other.noun.could_be(noun) {
     opening.push(Line { frame: gap.lead_in, topic: :one(other) })
-  } else if from_setting == :usual {
-    opening.push(unrelated_line)
   }
 
-  Puzzle { opening, gap }
+  Puzzle { opening: or_unrelated_line(opening, noun), gap }
 }
 
 pub fn contrast(puzzle: Puzzle) -> Contrast {

@@ -24,7 +24,7 @@ pub type Deck { pub readonly cards: List<Card> = [], pub readonly learned: Int =
     if has_each_pair_once(old @cards) { has_each_pair_once(@cards) }
   }
 
-spec fn has_each_pair_once(cards: [Card]) -> Bool {
+pub spec fn has_each_pair_once(cards: [Card]) -> Bool {
   every later in 0..cards.size {
     every earlier in 0..later { not cards[earlier].is_for(cards[later].contrast) }
   }
@@ -35,22 +35,13 @@ pub Card is Json
 pub Deck is Json {
   version = 2
 
-  // The first version may have a pair twice, and then the later card has what she did last.
+  // The first version may have a pair twice.
   fn upgrade(take old: DeckV1) -> Deck {
     claim has_each_pair_once(result.cards) and result.learned == old.learned
     claim every card in old.cards { result.holds(card.contrast) }
     claim every kept in result.cards { old.cards.has(kept) }
 
-    var cards = List<Card>()
-    for i, card in old.cards {
-      invariant has_each_pair_once(cards) and cards.all(kept => old.cards.has(kept))
-      invariant every done in old.cards[..i] { cards.any(kept => kept.is_for(done.contrast)) }
-
-      cards.retain(earlier => not earlier.is_for(card.contrast))
-      cards.push(card)
-    }
-
-    Deck { cards, learned: old.learned }
+    Deck.without_doubles(old.cards, old.learned)
   }
 }
 
@@ -59,18 +50,22 @@ pub DeckV1 is Json
 
 pub fn Deck.new() -> Deck { Deck {} }
 
-// Mending may make two pairs the same, which is just what the first version's upgrade deals with.
-pub fn Deck.mended(self) -> Deck {
-  claim has_each_pair_once(result.cards) and result.learned == @learned
-  claim every card in @cards { result.holds(card.contrast.mended()) }
+// Of two cards for one pair, the later is kept, since it has what she did last.
+pub fn Deck.without_doubles(cards: [Card], learned: Int) -> Deck {
+  claim has_each_pair_once(result.cards) and result.learned == learned
+  claim every card in cards { result.holds(card.contrast) }
+  claim every card in result.cards { cards.has(card) }
 
-  // A pair's turn and passes are those of a card that it came from.
-  claim every kept in result.cards {
-    @cards.any(card => kept == Card { ..card, contrast: card.contrast.mended() })
+  var kept = List<Card>()
+  for i, card in cards {
+    invariant has_each_pair_once(kept) and kept.all(earlier => cards.has(earlier))
+    invariant every done in cards[..i] { kept.any(earlier => earlier.is_for(done.contrast)) }
+
+    kept.retain(earlier => not earlier.is_for(card.contrast))
+    kept.push(card)
   }
 
-  cards = @cards.map(card => Card { ..card, contrast: card.contrast.mended() })
-  Deck.upgrade(DeckV1 { cards, learned: @learned })
+  Deck { cards: kept, learned }
 }
 
 pub fn Deck.holds(self, contrast: Contrast) -> Bool { @cards.any(card => card.is_for(contrast)) }

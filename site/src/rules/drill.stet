@@ -7,6 +7,7 @@ import ./contrast { Contrast, contrast }
 import ./deck { Deck }
 import ./grammar { Puzzle }
 import ./marking { Cause, correction, diagnose, question, verdict }
+import ./mending { mended_deck, mended_revisit }
 import ./phase { Phase }
 import ./places { Place }
 import ./reading { Reading }

@@ -11,10 +11,10 @@ pub Drill is Json {
     Drill {
       day: old.day,
       reading: old.reading,
-      revisit: old.revisit.map(open => open.mended()),
+      revisit: old.revisit.map(open => mended_revisit(open)),
       revisits_since_story: old.revisits_since_story,
       new_misses_since_story: old.new_misses_since_story,
-      deck: old.deck.mended(),
+      deck: mended_deck(old.deck),
       phase: old.phase,
       scores: old.scores,
       causes: old.causes,

@@ -1,7 +1,11 @@
-// Brings a side of an old save's pair up to date, where it would mark good English wrong.
+// Brings an old save's pairs up to date, where they would mark good English wrong. Only the upgrade
+// in drill_save.stet uses this.
 import ./cast { Cast, Friend, Hero }
-import ./contrast { unrelated_line }
+import ./contrast { Contrast, or_unrelated_line }
+import ./deck { Card, Deck, has_each_pair_once }
 import ./grammar { Puzzle }
+import ./phase { Phase }
+import ./revisit { Revisit }
 import ./story { Frame, Gap, Line }
 
 // Each sentence that the scenes no longer have, with the one that took its place.
@@ -26,19 +30,50 @@ fn for_every_cast(sentences: [(Text, Text)]) -> Map<Frame, Frame> {
   frames
 }
 
-fn reworded(frame: Frame) -> Frame { replacements.get(frame) else frame }
+fn mended_frame(frame: Frame) -> Frame { replacements.get(frame) else frame }
 
-pub fn mended_gap(gap: Gap) -> Gap {
-  Gap { ..gap, frame: reworded(gap.frame), lead_in: reworded(gap.lead_in) }
+fn mended_gap(gap: Gap) -> Gap {
+  Gap { ..gap, frame: mended_frame(gap.frame), lead_in: mended_frame(gap.lead_in) }
 }
 
-pub fn mended(side: Puzzle) -> Puzzle {
+fn mended_side(side: Puzzle) -> Puzzle {
   claim result.gap == mended_gap(side.gap) and result.standing() == side.standing()
   claim every line in result.opening { not line.has_other_name_for(side.noun()) }
 
-  var opening = side.opening
+  opening = side.opening
     .filter(line => not line.has_other_name_for(side.noun()))
-    .map(line => Line { ..line, frame: reworded(line.frame) })
-  if opening.is_empty() and side.noun() == :rubbish { opening.push(unrelated_line) }
-  Puzzle { opening, gap: mended_gap(side.gap) }
+    .map(line => Line { ..line, frame: mended_frame(line.frame) })
+  Puzzle { opening: or_unrelated_line(opening, side.noun()), gap: mended_gap(side.gap) }
+}
+
+fn mended_pair(pair: Contrast) -> Contrast {
+  claim result.told.gap.phrase == pair.told.gap.phrase
+  claim result.told.reason() == pair.told.reason()
+    and result.retold.reason() == pair.retold.reason()
+  claim every line in result.told.opening + result.retold.opening {
+    not line.has_other_name_for(pair.told.noun())
+  }
+
+  pair.reworded(mended_side(pair.told), mended_side(pair.retold))
+}
+
+// She's on the same side of the mended pair, and any answer that she has given is marked as it was.
+pub fn mended_revisit(revisit: Revisit) -> Revisit {
+  claim every phase: Phase { phase.fits(result.puzzle()) == phase.fits(revisit.puzzle()) }
+
+  Revisit { ..revisit, contrast: mended_pair(revisit.contrast) }
+}
+
+// Two pairs may read the same once they're mended, and then they wait as one.
+pub fn mended_deck(deck: Deck) -> Deck {
+  claim has_each_pair_once(result.cards) and result.learned == deck.learned
+  claim every card in deck.cards { result.holds(mended_pair(card.contrast)) }
+
+  // A pair's turn and passes are those of a card that it came from.
+  claim every kept in result.cards {
+    deck.cards.any(card => kept == Card { ..card, contrast: mended_pair(card.contrast) })
+  }
+
+  cards = deck.cards.map(card => Card { ..card, contrast: mended_pair(card.contrast) })
+  Deck.without_doubles(cards, deck.learned)
 }

@@ -18,13 +18,6 @@ pub fn Revisit.side(self, is_second: Bool) -> read Puzzle {
 
 pub fn Revisit.puzzle(self) -> read Puzzle { @side(@is_on_second_side()) }
 
-// She's on the same side of the mended pair, and any answer that she has given is marked as it was.
-pub fn Revisit.mended(self) -> Revisit {
-  claim every phase: Phase { phase.fits(result.puzzle()) == phase.fits(@puzzle()) }
-
-  Revisit { ..self, contrast: @contrast.mended() }
-}
-
 // The contrast, with the side that she's on as `told`.
 pub fn Revisit.from_here(self) -> Contrast {
   claim result.told == @puzzle() and result.retold == @side(not @is_on_second_side())
