@@ -52,6 +52,11 @@ pub Focus is Json
 // How much of a plot is told, and how its thing comes in.
 type Telling = first_only | both_sentences | after_lead_in | whole_plot | one_of_three | one_of_some
 
+fn countable_telling(edit rng: Rng) -> Telling {
+  if rng.chance(0.3) { return :one_of_three }
+  if rng.chance(0.3) { :one_of_some } else { :first_only }
+}
+
 // On average, this has as many new gaps as known ones.
 fn plural_telling(edit rng: Rng) -> Telling {
   match rng.below(6) {
@@ -87,7 +92,7 @@ fn pick<T: Copy>(edit rng: Rng, items: [T]) -> T {
 
 // The focus comes first, so that no other wish can use up the only plot that meets it. The
 // plural comes last, since it has the spare plots to fall back on.
-fn outline(edit rng: Rng, focus: Focus, has_plurals: Bool) -> List<(Wish, Telling)> {
+fn outline(edit rng: Rng, focus: Focus) -> List<(Wish, Telling)> {
   claim result.all(
     ((wish, telling)) => telling is not :one_of_three | :one_of_some or wish == :countable
   )
@@ -104,23 +109,13 @@ fn outline(edit rng: Rng, focus: Focus, has_plurals: Bool) -> List<(Wish, Tellin
     }
   }
 
-  var wishes: List<(Wish, Telling)> = [
+  [
     extra,
     (:uncountable, if rng.chance(0.6) { :both_sentences } else { :first_only }),
     (:countable_or_portion, :both_sentences),
-    (
-      :countable,
-      if rng.chance(0.3) {
-        :one_of_three
-      } else if has_plurals and rng.chance(0.3) {
-        :one_of_some
-      } else {
-        :first_only
-      },
-    ),
+    (:countable, countable_telling(edit rng)),
+    (:plural, plural_telling(edit rng)),
   ]
-  if has_plurals { wishes.push((:plural, plural_telling(edit rng))) }
-  wishes
 }
 
 fn tell(cast: Cast, plot: Plot, thing: Phrase, stand_in: Phrase?, telling: Telling) -> List<Beat> {
@@ -169,25 +164,17 @@ fn candidates(plot: Plot, wish: Wish, in_story: [Noun]) -> List<Phrase> {
 }
 
 // Tells each wish with a plot of its own. A wish that no remaining plot can meet is passed over.
-fn tell_plots(
-  edit rng: Rng,
-  place: Place,
-  cast: Cast,
-  focus: Focus,
-  has_plurals: Bool,
-) -> List<Beat> {
+fn tell_plots(edit rng: Rng, place: Place, cast: Cast, focus: Focus) -> List<Beat> {
   claim introduces_its_stuff([], result)
 
   var plots = scene(place).plots, threads = List<List<Beat>>(), has_something_new = false
   var in_story = List<Noun>()
   rng.shuffle(edit plots)
-  if has_plurals {
-    var spare = scene(place).spare_plots
-    rng.shuffle(edit spare)
-    plots.append(spare)
-  }
+  var spare = scene(place).spare_plots
+  rng.shuffle(edit spare)
+  plots.append(spare)
 
-  for (wish, planned) in outline(edit rng, focus, has_plurals) {
+  for (wish, planned) in outline(edit rng, focus) {
     // Each thread brings in its own stuff, so they can be told in any order.
     invariant every thread in threads { introduces_its_stuff([], thread) }
 
@@ -234,19 +221,12 @@ fn glance_at(cast: Cast, fixture: Fixture) -> Beat {
   }
 }
 
-// The very first story has to stay as it is, so without `has_plurals` nothing more is drawn.
-pub fn compose(
-  place: Place,
-  cast: Cast,
-  focus: Focus,
-  seed: Int,
-  has_plurals: Bool = true,
-) -> List<Beat> {
+pub fn compose(place: Place, cast: Cast, focus: Focus, seed: Int) -> List<Beat> {
   claim introduces_its_stuff([], result)
 
   var rng = random.new(seed)
   here = scene(place)
-  var beats = tell_plots(edit rng, place, cast, focus, has_plurals)
+  var beats = tell_plots(edit rng, place, cast, focus)
 
   // A fixture may come between two mentions, so she has to look back further than one line.
   var fixtures = [pick(edit rng, here.unique)].list()

@@ -5,6 +5,7 @@ import ./cast { Cast, Friend, Hero }
 import ./composer { Focus }
 import ./contrast { Contrast, contrast }
 import ./deck { Deck }
+import ./first_story { first_story }
 import ./grammar { Puzzle }
 import ./marking { Cause, correction, diagnose, question, verdict }
 import ./mending { mended_deck, mended_revisit }
@@ -52,14 +53,7 @@ pub type Drill {
     }
   }
 
-// Everyone begins with the same story, which was picked for having one of each kind of gap, apart
-// from a plural.
-const first_seed = 74
-
-pub fn Drill.new() -> Drill {
-  cast = Cast { hero: :olia, friend: :emma }
-  Drill { reading: Reading(:kitchen, cast, :anything, first_seed, has_plurals: false) }
-}
+pub fn Drill.new() -> Drill { Drill { reading: first_story() } }
 
 pub fn Drill.puzzle(self) -> read Puzzle { puzzle_on_page(@reading, @revisit) }
 

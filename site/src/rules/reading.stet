@@ -19,14 +19,13 @@ pub type Reading {
 
 pub Reading is Json
 
-pub fn Reading.new(
-  place: Place,
-  cast: Cast,
-  focus: Focus,
-  seed: Int,
-  has_plurals: Bool = true,
-) -> Reading {
-  var beats = compose(place, cast, focus, seed, has_plurals: has_plurals)
+pub fn Reading.new(place: Place, cast: Cast, focus: Focus, seed: Int) -> Reading {
+  Reading.from_beats(place, cast, compose(place, cast, focus, seed))
+}
+
+pub fn Reading.from_beats(place: Place, cast: Cast, take beats: List<Beat>) -> Reading {
+  proved require introduces_its_stuff([], beats)
+
   first = beats.remove(0)
   Reading { place, cast, puzzle: Puzzle { opening: first.lines, gap: first.gap }, to_come: beats }
 }
