@@ -52,6 +52,8 @@ pub Focus is Json
 // How much of a plot is told, and how its thing comes in.
 type Telling = first_only | both_sentences | after_lead_in | whole_plot | one_of_three | one_of_some
 
+fn Telling.picks_one_out(self) -> Bool { self is :one_of_three | :one_of_some }
+
 fn countable_telling(edit rng: Rng) -> Telling {
   if rng.chance(0.3) { return :one_of_three }
   if rng.chance(0.3) { :one_of_some } else { :first_only }
@@ -93,9 +95,7 @@ fn pick<T: Copy>(edit rng: Rng, items: [T]) -> T {
 // The focus comes first, so that no other wish can use up the only plot that meets it. The
 // plural comes last, since it has the spare plots to fall back on.
 fn outline(edit rng: Rng, focus: Focus) -> List<(Wish, Telling)> {
-  claim result.all(
-    ((wish, telling)) => telling is not :one_of_three | :one_of_some or wish == :countable
-  )
+  claim result.all(((wish, telling)) => not telling.picks_one_out() or wish == :countable)
 
   extra: (Wish, Telling) = match focus {
     :nouns => (:uncountable, :first_only)
@@ -118,10 +118,15 @@ fn outline(edit rng: Rng, focus: Focus) -> List<(Wish, Telling)> {
   ]
 }
 
-fn tell(cast: Cast, plot: Plot, thing: Phrase, stand_in: Phrase?, telling: Telling) -> List<Beat> {
-  proved require telling is not :one_of_three | :one_of_some or thing.kind() == :countable
-  proved require not is_stuff_in_plural(thing)
+// One plot, as this story has it. Only something countable can be one of several.
+type Thread { plot: Plot, thing: Phrase, stand_in: Phrase?, telling: Telling }
+  claim not @telling.picks_one_out() or @thing.kind() == :countable
+  claim not is_stuff_in_plural(@thing)
+
+fn tell(cast: Cast, thread: Thread) -> List<Beat> {
   claim introduces_its_stuff([], result)
+
+  Thread { plot, thing, stand_in, telling } = thread
 
   // Once a thing is in the story, it needs no adjective.
   short = Phrase { ..thing, adjective: none }
@@ -163,50 +168,62 @@ fn candidates(plot: Plot, wish: Wish, in_story: [Noun]) -> List<Phrase> {
   )
 }
 
-// Tells each wish with a plot of its own. A wish that no remaining plot can meet is passed over.
-fn tell_plots(edit rng: Rng, place: Place, cast: Cast, focus: Focus) -> List<Beat> {
-  claim introduces_its_stuff([], result)
-
-  var plots = scene(place).plots, threads = List<List<Beat>>(), has_something_new = false
-  var in_story = List<Noun>()
+// The spare plots come last, since they have only plurals.
+fn shuffled_plots(edit rng: Rng, place: Place) -> List<Plot> {
+  var plots = scene(place).plots, spare = scene(place).spare_plots
   rng.shuffle(edit plots)
-  var spare = scene(place).spare_plots
   rng.shuffle(edit spare)
   plots.append(spare)
+  plots
+}
 
-  for (wish, planned) in outline(edit rng, focus) {
-    // Each thread brings in its own stuff, so they can be told in any order.
-    invariant every thread in threads { introduces_its_stuff([], thread) }
+fn pick_stand_in(edit rng: Rng, plot: Plot, thing: Phrase) -> Phrase? {
+  others = plot.things.filter(
+    other => other.is_plural() == thing.is_plural() and not other.noun.could_be(thing.noun)
+  )
+  rng.choice(others)
+}
 
+// Gives each wish a plot of its own. A wish that no remaining plot can meet is passed over.
+fn pick_threads(edit rng: Rng, place: Place, focus: Focus) -> List<Thread> {
+  var plots = shuffled_plots(edit rng, place), threads = List<Thread>(), in_story = List<Noun>()
+  for (wish, telling) in outline(edit rng, focus) {
     position =
       plots.find_where(plot => not candidates(plot, wish, in_story).is_empty()) else continue
     plot = plots.remove(position)
     thing = pick(edit rng, candidates(plot, wish, in_story))
+    stand_in = pick_stand_in(edit rng, plot, thing)
     in_story.push(thing.noun)
-    stand_in = rng.choice(
-      plot.things.filter(
-        other => other.is_plural() == thing.is_plural() and not other.noun.could_be(thing.noun)
-      )
-    )
-
-    // The last singular has to be a new one, if all the others were usual here or had a lead-in.
-    telling = if planned is :one_of_three | :one_of_some and not has_something_new {
-      Telling.first_only
-    } else {
-      planned
-    }
-
-    is_new = telling is :first_only | :both_sentences and not usually_has(place, thing.noun)
-    if is_new and wish != :plural { has_something_new = true }
-
-    threads.push(tell(cast, plot, thing, stand_in, telling))
+    threads.push(Thread { plot, thing, stand_in, telling })
   }
 
-  rng.shuffle(edit threads)
-  proof threads_can_be_joined(threads)
-  threads.flat_map(thread => thread)
+  threads
 }
 
+fn Thread.has_new_singular(self, place: Place) -> Bool {
+  @telling is :first_only | :both_sentences
+    and not @thing.is_plural()
+    and not usually_has(place, @thing.noun)
+}
+
+// The outline can't know which things will be picked, and each may be usual here or have a lead-in.
+// Then the one that was to be picked out of several comes in as new instead.
+fn ensure_a_new_singular(edit threads: List<Thread>, place: Place) {
+  if threads.any(thread => thread.has_new_singular(place)) { return }
+  for edit thread in threads {
+    if thread.telling.picks_one_out() { thread.telling = :first_only }
+  }
+}
+
+fn tell_threads(cast: Cast, threads: [Thread]) -> List<Beat> {
+  claim introduces_its_stuff([], result)
+
+  told = threads.map(thread => tell(cast, thread))
+  proof threads_can_be_joined(told)
+  told.flat_map(beats => beats)
+}
+
+// Each thread brings in its own stuff, so they can be told in any order.
 proof fn threads_can_be_joined(threads: [List<Beat>]) {
   require every thread in threads { introduces_its_stuff([], thread) }
   claim introduces_its_stuff([], threads.flat_map(thread => thread))
@@ -221,12 +238,16 @@ fn glance_at(cast: Cast, fixture: Fixture) -> Beat {
   }
 }
 
+// A seed gives the same story only as long as the random numbers are drawn in the same order.
 pub fn compose(place: Place, cast: Cast, focus: Focus, seed: Int) -> List<Beat> {
   claim introduces_its_stuff([], result)
 
   var rng = random.new(seed)
   here = scene(place)
-  var beats = tell_plots(edit rng, place, cast, focus)
+  var threads = pick_threads(edit rng, place, focus)
+  ensure_a_new_singular(edit threads, place)
+  rng.shuffle(edit threads)
+  var beats = tell_threads(cast, threads)
 
   // A fixture may come between two mentions, so she has to look back further than one line.
   var fixtures = [pick(edit rng, here.unique)].list()
