@@ -12,10 +12,11 @@ import ./words { Noun, Phrase }
 pub data Beat { lines: List<Line> = [], gap: Gap }
 pub Beat is Json
 
-// A verb like "spill" comes only after a mention of its stuff, in these lines or in an earlier gap.
-// And no stuff is ever in the plural, which would leave it open which was meant. Nor are there ever
-// three scissors.
-pub spec fn introduces_its_stuff(opening: [Line], beats: [Beat]) -> Bool {
+// What the grammar and the different openings rely on, in the beats that follow an opening:
+// - No stuff is in the plural, which would leave it open which was meant.
+// - There are never three of something that isn't counted, such as scissors.
+// - A verb like "spill" comes only after a mention of its thing, in the opening or an earlier gap.
+pub spec fn is_fit_to_tell(opening: [Line], beats: [Beat]) -> Bool {
   counts_only_things(opening)
     and beats.all(
       beat => counts_only_things(beat.lines) and not is_stuff_in_plural(beat.gap.phrase)
@@ -124,7 +125,7 @@ type Thread { plot: Plot, thing: Phrase, stand_in: Phrase?, telling: Telling }
   claim not is_stuff_in_plural(@thing)
 
 fn tell(cast: Cast, thread: Thread) -> List<Beat> {
-  claim introduces_its_stuff([], result)
+  claim is_fit_to_tell([], result)
 
   Thread { plot, thing, stand_in, telling } = thread
 
@@ -216,7 +217,7 @@ fn ensure_a_new_singular(edit threads: List<Thread>, place: Place) {
 }
 
 fn tell_threads(cast: Cast, threads: [Thread]) -> List<Beat> {
-  claim introduces_its_stuff([], result)
+  claim is_fit_to_tell([], result)
 
   told = threads.map(thread => tell(cast, thread))
   proof threads_can_be_joined(told)
@@ -225,8 +226,8 @@ fn tell_threads(cast: Cast, threads: [Thread]) -> List<Beat> {
 
 // Each thread brings in its own stuff, so they can be told in any order.
 proof fn threads_can_be_joined(threads: [List<Beat>]) {
-  require every thread in threads { introduces_its_stuff([], thread) }
-  claim introduces_its_stuff([], threads.flat_map(thread => thread))
+  require every thread in threads { is_fit_to_tell([], thread) }
+  claim is_fit_to_tell([], threads.flat_map(thread => thread))
 
   if not threads.is_empty() { threads_can_be_joined(threads[..threads.size - 1]) }
 }
@@ -240,7 +241,7 @@ fn glance_at(cast: Cast, fixture: Fixture) -> Beat {
 
 // A seed gives the same story only as long as the random numbers are drawn in the same order.
 pub fn compose(place: Place, cast: Cast, focus: Focus, seed: Int) -> List<Beat> {
-  claim introduces_its_stuff([], result)
+  claim is_fit_to_tell([], result)
 
   var rng = random.new(seed)
   here = scene(place)

@@ -1,7 +1,7 @@
 // A story that's being read, one gap at a time.
 import json { Json }
 import ./cast { Cast }
-import ./composer { Beat, Focus, compose, introduces_its_stuff }
+import ./composer { Beat, Focus, compose, is_fit_to_tell }
 import ./grammar { Puzzle }
 import ./marking { Verdict, correction, verdict }
 import ./places { Place }
@@ -15,7 +15,7 @@ pub type Reading {
   pub readonly to_come: List<Beat>,
   pub readonly verdicts: List<Verdict> = [],
 }
-  claim introduces_its_stuff(@puzzle.opening, [Beat { gap: @puzzle.gap }] + @to_come)
+  claim is_fit_to_tell(@puzzle.opening, [Beat { gap: @puzzle.gap }] + @to_come)
 
 pub Reading is Json
 
@@ -24,7 +24,7 @@ pub fn Reading.new(place: Place, cast: Cast, focus: Focus, seed: Int) -> Reading
 }
 
 pub fn Reading.from_beats(place: Place, cast: Cast, take beats: List<Beat>) -> Reading {
-  proved require introduces_its_stuff([], beats)
+  proved require is_fit_to_tell([], beats)
 
   first = beats.remove(0)
   Reading { place, cast, puzzle: Puzzle { opening: first.lines, gap: first.gap }, to_come: beats }
