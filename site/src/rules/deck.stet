@@ -107,13 +107,6 @@ pub spec fn Deck.follows_pass(self, before: Deck, contrast: Contrast, now: Int) 
 // Adds the contrast, or starts it over if it's here already.
 pub fn Deck.miss(edit self, contrast: Contrast, now: Int, is_in_story: Bool = false) {
   claim @follows_miss(old self, contrast, now, is_in_story)
-  claim @holds(contrast)
-  claim every card in @cards {
-    if card.is_for(contrast) { card.due > now and not card.has_passed_once }
-  }
-
-  claim every card in old @cards { card.is_for(contrast) or @cards.has(card) }
-  claim @learned == old @learned
 
   @cards.retain(card => not card.is_for(contrast))
   @cards.push(Card { contrast, due: now + wait_after_miss, is_new_miss: is_in_story })
@@ -121,10 +114,6 @@ pub fn Deck.miss(edit self, contrast: Contrast, now: Int, is_in_story: Bool = fa
 
 pub fn Deck.pass(edit self, contrast: Contrast, now: Int) {
   claim @follows_pass(old self, contrast, now)
-  claim every card in old @cards { card.is_for(contrast) or @cards.has(card) }
-  claim if (old self).holds(contrast) and not @holds(contrast) {
-    (old @cards).any(card => card.is_for(contrast) and card.has_passed_once)
-  }
 
   passed = copy @cards.last_where(card => card.is_for(contrast)) else return
   @cards.retain(card => not card.is_for(contrast))

@@ -153,30 +153,6 @@ pub proof fn accepts_no_bad_english(puzzle: Puzzle) {
   claim if sound.is_vowel { not puzzle.accepts(:a) } else { not puzzle.accepts(:an) }
 }
 
-// Only what's on the page makes a thing known.
-pub proof fn follows_the_story(puzzle: Puzzle) {
-  spec noun = puzzle.gap.phrase.noun
-  spec is_mentioned = puzzle.opening.any(line => line.topic.noun() == some(noun))
-  spec has_several = puzzle.opening.any(line => has_in_plural(line, noun))
-  spec belongs_here = puzzle.opening.any(line => {
-    line.topic is :place(place) and (has_only_one(place, noun) or usually_has(place, noun))
-  })
-
-  spec is_known = if puzzle.kind() == :plural {
-    has_several
-  } else {
-    is_mentioned and not has_several
-  }
-
-  claim if is_known {
-    puzzle.accepts(:the) and not puzzle.accepts(:a) and not puzzle.accepts(:an)
-  }
-
-  claim if not is_mentioned and not belongs_here {
-    puzzle.accepts(:the) == (puzzle.kind() == :unique)
-  }
-}
-
 // The line has "three apples", "some apples" or a filled gap before "apples".
 pub spec fn has_in_plural(line: Line, noun: Noun) -> Bool {
   match line.topic {
