@@ -3,6 +3,7 @@ import widgets/tabs
 import ./keys
 import ./rules/drill { Drill }
 import ./state
+import ./views/anchor { Anchor }
 import ./views/practice { Practice }
 import ./views/progress { Progress }
 import ./views/try_it { TryIt }
@@ -29,7 +30,7 @@ var screen = Screen.story
 
 view Page() {
   <div class="page" on.keydown={if @screen == :story { keys.press(event) }}>
-    <header class="masthead" id="top">
+    <header class="masthead" id={Anchor.top.id}>
       <Title/>
       <tabs.Tabs
         id="screens"

@@ -5,6 +5,7 @@ import ../rules/translations { translation }
 import ../rules/words { Phrase }
 import ../state
 import ../wording { both }
+import ./anchor { Anchor }
 import ./emoji { Emoji }
 import ./listen { Listen }
 import ./say { Say, Ukrainian }
@@ -14,7 +15,7 @@ import ./say { Say, Ukrainian }
 pub view Choices(puzzle: Puzzle, chosen: Article?, shows_answers: Bool) {
   <div
     class="choices"
-    id="choices"
+    id={Anchor.choices.id}
     role="group"
     aria-labelledby="prompt"
     tabindex="-1"
@@ -24,7 +25,7 @@ pub view Choices(puzzle: Puzzle, chosen: Article?, shows_answers: Bool) {
       <h2 id="prompt"><Say wording={both("What goes in the gap?", "Що поставити у пропуск?")}/></h2>
       <WordCard phrase={puzzle.gap.phrase}/>
     </div>
-    <div class="tiles" id="tiles">
+    <div class="tiles" id={Anchor.tiles.id}>
       for article in Article.all {
         <button
           class="plain tile article-{article.name}"

@@ -6,6 +6,7 @@ import ../rules/phase { Phase }
 import ../rules/story { Article }
 import ../state
 import ../wording { ask, both, first_sound, praise, why }
+import ./anchor { Anchor }
 import ./choices { Choices }
 import ./rewrite { Rewrite }
 import ./say { Say }
@@ -28,10 +29,10 @@ pub view Coach() {
 
     await next_draw()
     is_marked = state.drill.phase is :marked(_)
-    show_buttons(if state.drill.phase.shows_answer() { "next" } else { "replies" })
-    if is_marked { Window.focus("next") }
-    Window.scroll_into_view("response-start")
-    if not is_marked { Window.focus("note") }
+    show_buttons(if state.drill.phase.shows_answer() { :next } else { :replies })
+    if is_marked { Anchor.next.focus() }
+    Anchor.response_start.show()
+    if not is_marked { Anchor.note.focus() }
   }
 
   puzzle = state.drill.puzzle()
@@ -43,7 +44,7 @@ pub view Coach() {
       <Choices puzzle={puzzle} chosen={phase.choice()} shows_answers={phase.shows_answer()}/>
     }
     <div class="response" aria-live="polite">
-      if phase != :choosing { <span class="start" id="response-start"></span> }
+      if phase != :choosing { <span class="start" id={Anchor.response_start.id}></span> }
       match phase {
         :choosing | :story_over(_) => {}
         :marked(choice) if puzzle.accepts(choice) => <Praise puzzle={puzzle} choice={choice}/>
@@ -63,8 +64,8 @@ pub view Coach() {
 
 // Beside a long story the coach is sticky, so a scroll may leave it where it was. Each try moves
 // the page by at least the buttons' margin, and does nothing once they're in sight.
-fn show_buttons(id: Str) {
-  for _ in 0..40 { Window.scroll_into_view(id) }
+fn show_buttons(buttons: Anchor) {
+  for _ in 0..40 { buttons.show() }
 }
 
 view Praise(puzzle: Puzzle, choice: Article) {
@@ -76,7 +77,7 @@ view Praise(puzzle: Puzzle, choice: Article) {
 }
 
 view Question(puzzle: Puzzle, choice: Article, takes_focus: Bool) {
-  <div class="note asking" id="note" tabindex="-1" autofocus={takes_focus}>
+  <div class="note asking" id={Anchor.note.id} tabindex="-1" autofocus={takes_focus}>
     <p>
       <Say
         wording={both(
@@ -86,7 +87,7 @@ view Question(puzzle: Puzzle, choice: Article, takes_focus: Bool) {
       />
     </p>
     <h3><Say wording={ask(question(puzzle, choice), puzzle)}/></h3>
-    <div class="replies" id="replies">
+    <div class="replies" id={Anchor.replies.id}>
       <button class="reply" data-key="Y" aria-label="Yes" on.click={state.reply(true)}>
         <Say wording={both("Yes", "Так")}/>
       </button>
@@ -102,7 +103,7 @@ view Question(puzzle: Puzzle, choice: Article, takes_focus: Bool) {
 pub view Next(label: Str = "Next", takes_focus: Bool = true) {
   <button
     class="primary next"
-    id="next"
+    id={Anchor.next.id}
     autofocus={takes_focus}
     on.click={state.go_on()}
     on.keydown.enter={if event.repeat { event.prevent_default() }}

@@ -4,6 +4,7 @@ import ../rules/phase { Phase }
 import ../rules/places { Place }
 import ../rules/reading { Reading }
 import ../state
+import ./anchor { Anchor }
 import ./coach { Coach }
 import ./day_trail { DayTrail }
 import ./passage { Passage }
@@ -16,16 +17,16 @@ pub view Practice() {
   // The clue is above the gap, so this starts from the top, and goes down only as far as it takes
   // to show the buttons. The gap comes last, since it matters most.
   fn show_gap() {
-    Window.scroll_into_view("top")
-    Window.scroll_into_view("tiles")
-    Window.scroll_into_view("gap")
+    Anchor.top.show()
+    Anchor.tiles.show()
+    Anchor.gap.show()
   }
 
   // A story that begins at once takes the focus, as it does after Go on.
   fn choose_place(place: Place) {
     state.choose_place(place)
     if state.drill.chosen_place is none and state.drill.phase == :choosing {
-      Window.focus("choices")
+      Anchor.choices.focus()
     }
   }
 
@@ -72,7 +73,7 @@ view Notebook(reading: Reading, phase: Phase) {
     <Picture reading={reading} phase={phase}/>
     <div class="notebook">
       <Passage
-        gap_id="gap"
+        gap_id={Anchor.gap.id}
         puzzle={puzzle}
         written={phase.written(puzzle)}
         struck={phase.struck(puzzle)}

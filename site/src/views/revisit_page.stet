@@ -2,6 +2,7 @@
 import ../rules/phase { Phase }
 import ../rules/revisit { Revisit }
 import ../wording { both }
+import ./anchor { Anchor }
 import ./opening { Opening }
 import ./say { Say }
 
@@ -22,7 +23,7 @@ pub view RevisitPage(revisit: Revisit, phase: Phase) {
     <Opening
       class={if is_second { "done" } else { "current" }}
       title={both("First opening", "Перший початок")}
-      gap_id={if is_second { none } else { "gap" }}
+      gap_id={if is_second { none } else { Anchor.gap.id }}
       puzzle={revisit.side(false)}
       written={revisit.first_written(phase)}
       struck={if is_second { none } else { struck }}
@@ -30,7 +31,7 @@ pub view RevisitPage(revisit: Revisit, phase: Phase) {
     <Opening
       class={if is_second { "current" } else { "waiting" }}
       title={both("Second opening", "Другий початок")}
-      gap_id={if is_second { "gap" } else { none }}
+      gap_id={if is_second { Anchor.gap.id } else { none }}
       puzzle={revisit.side(true)}
       written={if is_second { written } else { none }}
       struck={if is_second { struck } else { none }}

@@ -4,6 +4,7 @@ import ../rules/marking { correction, diagnose }
 import ../rules/story { Article }
 import ../state
 import ../wording { both, facts, finding, why }
+import ./anchor { Anchor }
 import ./opening { Opening }
 import ./say { Say }
 
@@ -12,7 +13,7 @@ pub view Rewrite(contrast: Contrast, choice: Article, reply: Bool, takes_focus: 
 
   <div
     class="note"
-    id="note"
+    id={Anchor.note.id}
     tabindex="-1"
     autofocus={takes_focus}
     on.keydown.enter.prevent={if not event.repeat { state.go_on() }}
