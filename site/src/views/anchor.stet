@@ -5,7 +5,6 @@ pub table Anchor | id: HtmlName {
   choices        | "choices"
   tiles          | "tiles"
   response_start | "response-start"
-  note           | "note"
   replies        | "replies"
   next           | "next"
 }

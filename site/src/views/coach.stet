@@ -13,31 +13,34 @@ import ./say { Say }
 import ./sound_tip { SoundTip }
 
 pub view Coach() {
-  // The phase that the coach appeared in, until she moves on. Only that is left to `autofocus`,
-  // which scrolls too far, but knows to leave the focus with the tabs while she arrows through
-  // them.
-  var first_phase: Phase? = state.drill.phase
+  // The focus moves by `autofocus`, which leaves it with the tabs while she arrows through them. A
+  // browser scrolls too far to what it focuses, so a new response gets the focus only once the page
+  // has been scrolled for it. One that the coach appears with, as on a reload, gets it at once.
+  var scrolled_for = state.drill.phase
 
   // This goes down only as far as it takes to show the buttons, and back up if that has hidden the
-  // start of what's said. A browser scrolls to what it focuses, so that has to be in sight first.
-  task show_response {
+  // start of what's said.
+  task scroll_to_response {
     restart on state.drill.phase
 
-    if @first_phase == state.drill.phase { return }
-    @first_phase = none
-    if state.drill.phase == :choosing { return }
+    if state.drill.phase == :choosing { @scrolled_for = :choosing }
+    if state.drill.phase == @scrolled_for { return }
 
     await next_draw()
-    is_marked = state.drill.phase is :marked(_)
     show_buttons(if state.drill.phase.shows_answer() { :next } else { :replies })
-    if is_marked { Anchor.next.focus() }
+
+    // What takes the focus has to be in sight first. After a miss that's the note, and not Next.
+    if state.drill.phase is not :marked(_) { Anchor.response_start.show() }
+    await next_draw()
+
+    @scrolled_for = state.drill.phase
+    await next_draw()
     Anchor.response_start.show()
-    if not is_marked { Anchor.note.focus() }
   }
 
   puzzle = state.drill.puzzle()
   phase = state.drill.phase
-  is_first = @first_phase == phase
+  is_scrolled = @scrolled_for == phase
 
   <section class="panel coach" aria-label="Coach">
     if phase is not :explained(_, _) {
@@ -49,23 +52,27 @@ pub view Coach() {
         :choosing | :story_over(_) => {}
         :marked(choice) if puzzle.accepts(choice) => <Praise puzzle={puzzle} choice={choice}/>
         :marked(_) => <SoundTip phrase={puzzle.gap.phrase}/>
-        :questioned(choice) => <Question puzzle={puzzle} choice={choice} takes_focus={is_first}/>
+        :questioned(choice) => <Question puzzle={puzzle} choice={choice} autofocus={is_scrolled}/>
         :explained(choice, reply) => <Rewrite
           contrast={state.drill.contrast()}
           choice={choice}
           reply={reply}
-          takes_focus={is_first}
+          autofocus={is_scrolled}
         />
       }
     </div>
-    if phase.shows_answer() { <Next takes_focus={is_first and phase is :marked(_)}/> }
+    // A rewrite keeps the focus for itself, or a phone would scroll past it to this button.
+    if phase.shows_answer() { <Next autofocus={is_scrolled and phase is :marked(_)}/> }
   </section>
 }
 
-// Beside a long story the coach is sticky, so a scroll may leave it where it was. Each try moves
-// the page by at least the buttons' margin, and does nothing once they're in sight.
+// Beside a long story the coach is sticky, and stays put until the page has scrolled past the rest
+// of the story, which is some 360 pixels at most. While the buttons are hidden, each try moves the
+// page by at least their margin of 13 pixels, so 28 are needed. Any spare ones do nothing.
+const tries_to_show_buttons = 40
+
 fn show_buttons(buttons: Anchor) {
-  for _ in 0..40 { buttons.show() }
+  for _ in 0..tries_to_show_buttons { buttons.show() }
 }
 
 view Praise(puzzle: Puzzle, choice: Article) {
@@ -76,8 +83,8 @@ view Praise(puzzle: Puzzle, choice: Article) {
   </div>
 }
 
-view Question(puzzle: Puzzle, choice: Article, takes_focus: Bool) {
-  <div class="note asking" id={Anchor.note.id} tabindex="-1" autofocus={takes_focus}>
+view Question(puzzle: Puzzle, choice: Article, ...div) {
+  <div class="note asking" tabindex="-1" ...>
     <p>
       <Say
         wording={both(
@@ -98,15 +105,14 @@ view Question(puzzle: Puzzle, choice: Article, takes_focus: Bool) {
   </div>
 }
 
-// A rewrite keeps the focus for itself, or a phone would scroll past it to this button.
 // One Next can follow another, so an Enter that's being held is ignored.
-pub view Next(label: Str = "Next", takes_focus: Bool = true) {
+pub view Next(label: Str = "Next", ...button) {
   <button
     class="primary next"
     id={Anchor.next.id}
-    autofocus={takes_focus}
     on.click={state.go_on()}
     on.keydown.enter={if event.repeat { event.prevent_default() }}
+    ...
   >
     {label}
     <Icon name={icons.arrow_right}/>

@@ -4,19 +4,17 @@ import ../rules/marking { correction, diagnose }
 import ../rules/story { Article }
 import ../state
 import ../wording { both, facts, finding, why }
-import ./anchor { Anchor }
 import ./opening { Opening }
 import ./say { Say }
 
-pub view Rewrite(contrast: Contrast, choice: Article, reply: Bool, takes_focus: Bool) {
+pub view Rewrite(contrast: Contrast, choice: Article, reply: Bool, ...div) {
   (told, retold) = (contrast.told, contrast.retold)
 
   <div
     class="note"
-    id={Anchor.note.id}
     tabindex="-1"
-    autofocus={takes_focus}
     on.keydown.enter.prevent={if not event.repeat { state.go_on() }}
+    ...
   >
     <h3><Say wording={finding(diagnose(told, choice, reply))}/></h3>
     for fact in facts(told, choice, reply) key fact.english { <p><Say wording={fact}/></p> }

@@ -41,7 +41,7 @@ pub view StoryEnd(reading: Reading, last_choice: Article) {
       <p class="result"><Say wording={coming_back(state.drill.deck.cards.size)}/></p>
     }
     <Listen text={reading.text_with(last_choice)} label="Listen to the story"/>
-    <Next label="Go on"/>
+    <Next label="Go on" autofocus/>
   </section>
 }
 
