@@ -2,7 +2,7 @@
 import random { Rng }
 import test_tabs { BrowserTab, css, open_tab }
 import ./markbook { Markbook, Pair, places }
-import ./pupil { coach_says }
+import ./pupil { coach_says, scores }
 import ./reader { Finding, Mark, Opinion, a_or_an, is_a_or_an, opinion_of }
 
 with test_tabs
@@ -46,7 +46,7 @@ fn presses_a_place(tab: BrowserTab, edit pupil: Pupil, edit book: Markbook) -> B
   place = pupil.rng.below(places.size)
   book.pressed = place
   tab.click(places[place])
-  expect tab.texts(css(".skill .figure")) == book.scores()
+  expect scores(tab) == book.scores()
   true
 }
 
@@ -90,7 +90,7 @@ fn play_gap(tab: BrowserTab, edit pupil: Pupil, edit book: Markbook, passage: St
     if is_a_or_an(choice) { check_sound_tip(tab, passage) }
   }
 
-  expect tab.texts(css(".skill .figure")) == book.scores()
+  expect scores(tab) == book.scores()
   mark
 }
 

@@ -1,7 +1,7 @@
 // Where the page scrolls to after an answer or a reply. These run in Chromium.
 import random { Rng }
 import test_tabs { BrowserTab, css, open_tab, wait }
-import ./pupil { coach_says, open_at, play_until, story }
+import ./pupil { coach_says, open_at, play_until, scores, story }
 import ./rules/drill { Drill }
 
 with test_tabs
@@ -98,7 +98,7 @@ test "after any answer or reply, the page scrolls just to the buttons, and never
     if tab.count(css(".story-end")) > 0 { tab.press("enter") }
   }
 
-  expect tab.texts(css(".skill .figure"))[0].ends_with("of 24 right")
+  expect scores(tab)[0].ends_with("of 24 right")
   expect revisited > 0 and said == Set.of(["Yes", "Nea", "Not"])
 }
 

@@ -6,6 +6,7 @@ import ./rules/contrast { contrast }
 import ./rules/grammar { Puzzle }
 import ./rules/places { Place }
 import ./rules/reading { Reading }
+import ./rules/samples { gaps_of }
 import ./rules/scenes { scene }
 import ./rules/words { Phrase }
 
@@ -21,13 +22,10 @@ test "the reader accepts the same articles as the page, for every thing in every
   var seen = Set<Phrase>()
   for seed in 0..400 {
     focus = Focus.all[seed % Focus.all.size]
-    var reading = Reading(place, Cast { hero: :taras, friend: :grace }, focus, seed)
-    loop {
-      seen.add(reading.puzzle.gap.phrase)
-      pair = contrast(reading.puzzle)
-      for puzzle in [reading.puzzle, pair.told, pair.retold] { expect_reader_agrees(puzzle) }
-      if reading.to_come.is_empty() { break }
-      reading.move_on(reading.puzzle.best_answer())
+    for puzzle in gaps_of(Reading(place, Cast { hero: :taras, friend: :grace }, focus, seed)) {
+      seen.add(puzzle.gap.phrase)
+      pair = contrast(puzzle)
+      for shown in [puzzle, pair.told, pair.retold] { expect_reader_agrees(shown) }
     }
   }
 

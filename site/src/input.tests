@@ -1,9 +1,7 @@
 import test_tabs { BrowserTab, becomes_true, css, open_tab, role, wait }
-import ./pupil { answer, coach_says, miss, story }
+import ./pupil { answer, coach_says, miss, scores, story }
 
 with test_tabs
-
-fn meaning_score(tab: BrowserTab) -> Text { tab.texts(css(".skill .figure"))[0] }
 
 test "a story can be played from the keyboard" {
   tab = open_tab("/")
@@ -11,7 +9,7 @@ test "a story can be played from the keyboard" {
   expect coach_says(tab)[0] == "It was the situation."
   for key in ["enter", "4", "enter", "3"] { tab.press(key) }
   expect story(tab).last() == "Olia puts the money in her pocket."
-  expect meaning_score(tab) == "3 of 4 right"
+  expect scores(tab)[0] == "3 of 4 right"
 }
 
 test "Y replies yes, and N replies no" {
@@ -25,7 +23,7 @@ test "keys that don't belong to the moment do nothing" {
   tab = open_tab("/")
   for key in ["y", "enter", "3", "2", "enter"] { tab.press(key) }
   expect tab.is_visible("Has the story told us about this apple before?")
-  expect meaning_score(tab) == "0 of 1 right"
+  expect scores(tab)[0] == "0 of 1 right"
 }
 
 test "keys don't answer a story that's out of sight" {
@@ -33,7 +31,7 @@ test "keys don't answer a story that's out of sight" {
   tab.click("Try it")
   tab.press("2")
   tab.click("Story")
-  expect meaning_score(tab) == "No answers yet"
+  expect scores(tab)[0] == "No answers yet"
 }
 
 test "holding Enter doesn't skip a rewrite" {
@@ -49,9 +47,9 @@ test "holding Enter doesn't skip a rewrite" {
 test "a double click counts once" {
   tab = open_tab("/")
   tab.double_click("an")
-  expect meaning_score(tab) == "1 of 1 right"
+  expect scores(tab)[0] == "1 of 1 right"
   tab.double_click("Next")
-  expect meaning_score(tab) == "1 of 1 right" and story(tab).size == 3
+  expect scores(tab)[0] == "1 of 1 right" and story(tab).size == 3
 }
 
 test "the last gap of a story and its buttons are in sight on a small screen" {
@@ -91,7 +89,7 @@ test "the second click of a double click doesn't answer a gap that has moved und
   answer(tab, ["the", "nothing", "the", "a", "a", "a", "the"])
   wait(1s)
   tab.double_click("Go on")
-  expect meaning_score(tab) == "7 of 8 right"
+  expect scores(tab)[0] == "7 of 8 right"
 }
 
 test "a button that rises under the pointer doesn't slip out from under it" {

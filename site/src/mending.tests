@@ -2,7 +2,7 @@
 import json
 import test_tabs { BrowserTab, css }
 import ./every_story { expect_reader_agrees }
-import ./pupil { answer, coach_says, miss, open_saved, play_until, saved }
+import ./pupil { answer, coach_says, miss, open_saved, play_until, saved, scores }
 import ./rules/cast { Cast, Friend, Hero }
 import ./rules/deck { Card }
 import ./rules/drill { Drill }
@@ -28,7 +28,7 @@ fn progress(tab: BrowserTab) -> List<Text> {
 
 test "the glove's and the elephants' pairs open mended, with her scores and passes" with test_tabs {
   tab = open_saved(glove_and_elephants.utf8_lossy())
-  expect tab.texts(css(".skill .figure")) == ["11 of 13 right", "3 of 3 right"]
+  expect scores(tab) == ["11 of 13 right", "3 of 3 right"]
   expect progress(tab) == [
     "2 waiting, 0 learned",
     "Olia carries ___ elephants to her desk.",

@@ -2,8 +2,9 @@
 import json
 import test_tabs { css }
 import ./every_story { expect_reader_agrees }
-import ./pupil { coach_says, open_saved, play_until }
+import ./pupil { coach_says, open_saved, play_until, scores }
 import ./rules/drill { Drill }
+import ./rules/samples { gaps_of }
 
 const saves = embed "old_saves/"
 const third_revisit: [u8] = embed "old_saves/refused_in_third_revisit.json"
@@ -25,8 +26,7 @@ test "every old save opens with its scores and its pairs" with test_tabs {
   text = each_save()
   saved = json.parse(text)
   tab = open_saved(text)
-  expect tab.texts(css(".skill .figure"))
-    == [score_in(saved.root(), "meaning"), score_in(saved.root(), "sound")]
+  expect scores(tab) == [score_in(saved.root(), "meaning"), score_in(saved.root(), "sound")]
 
   tab.click("Progress")
   listed = tab.texts(css(".cards .sentence"))
@@ -45,11 +45,7 @@ test "the reader accepts the same articles as the page, at every gap that an old
     expect_reader_agrees(card.contrast.retold)
   }
 
-  var reading = copy drill.reading
-  while not reading.to_come.is_empty() {
-    reading.move_on(reading.puzzle.best_answer())
-    expect_reader_agrees(reading.puzzle)
-  }
+  for puzzle in gaps_of(drill.reading) { expect_reader_agrees(puzzle) }
 }
 
 test "an old save's pairs are all older, so a break that has had three of them ends" {

@@ -3,7 +3,7 @@ import json
 import random { Rng }
 import test_tabs { BrowserTab, css, open_tab, wait }
 import ./picture/props { props }
-import ./pupil { open_at, open_saved, play_until, saved, story }
+import ./pupil { open_at, open_saved, play_until, saved, scores, story }
 import ./rules/drill { Drill }
 import ./rules/places { Place }
 import ./rules/words { Noun, Phrase }
@@ -94,7 +94,7 @@ test "the second click of a double click on Next doesn't answer the gap that com
     wait(1s)
   }
 
-  expect tab.texts(css(".skill .figure"))[0] == "4 of 4 right" and tab.is_enabled("the")
+  expect scores(tab)[0] == "4 of 4 right" and tab.is_enabled("the")
 }
 
 // A gap for each phrase that the stories have.

@@ -1,11 +1,10 @@
 // Choosing where the next story happens, from the day's trail.
 import test_tabs { BrowserTab, css, open_tab, wait }
-import ./pupil { answer, coach_says, miss, saved, story }
+import ./pupil { answer, coach_says, miss, saved, scores, story }
+import ./rules/samples { gaps_of }
 import ./rules/words { Phrase }
 
 with test_tabs
-
-fn scores(tab: BrowserTab) -> List<Text> { tab.texts(css(".skill .figure")) }
 
 fn marked(tab: BrowserTab) -> List<Text> { tab.texts(css(".trail :is(b, [aria-current])")) }
 
@@ -13,8 +12,7 @@ fn up_next(tab: BrowserTab) -> List<Text> { tab.texts(css(".up-next .english")) 
 
 // The words after every gap that the story has left.
 fn phrases(tab: BrowserTab) -> List<Phrase> {
-  reading = saved(tab).reading
-  [reading.puzzle.gap.phrase] + reading.to_come.map(beat => beat.gap.phrase)
+  gaps_of(saved(tab).reading).map(puzzle => puzzle.gap.phrase)
 }
 
 fn answer_rightly_until(tab: BrowserTab, selector: Str) {

@@ -1,8 +1,9 @@
 // What a pupil sees at a plural, and at one thing out of several.
 import json
 import test_tabs { BrowserTab, css, wait }
-import ./pupil { answer, coach_says, last_lines, open_at, play_until, saved, story }
+import ./pupil { answer, coach_says, last_lines, open_at, play_until, saved, scores, story }
 import ./rules/drill { Drill }
+import ./rules/samples { gaps_of }
 
 with test_tabs
 
@@ -43,14 +44,13 @@ test "new apples take nothing and then the, and are scored only for meaning" {
   tab.click("the")
   expect accepted(tab) == ["the"]
   expect coach_says(tab) == ["Yes!", "We already know these apples: “the”."]
-  expect tab.texts(css(".skill .figure"))
-    == ["{meaning + 2} of {meaning + 2} right", "{sound} of {sound} right"]
+  expect scores(tab) == ["{meaning + 2} of {meaning + 2} right", "{sound} of {sound} right"]
 }
 
 test "an apples brings the question about plurals, and no tip about the sound" {
   (reply, finding, plurals_next) = each(("No", "It was the noun.", 2), ("Yes", slip, 1))
   tab = open_at(at_new_apples())
-  sound = tab.texts(css(".skill .figure"))[1]
+  sound = scores(tab)[1]
   tab.click("an")
   expect coach_says(tab)[1..] == ["Is “apples” a plural word?", "Yes", "No"]
     and tab.count(css(".twins")) == 0
@@ -58,10 +58,10 @@ test "an apples brings the question about plurals, and no tip about the sound" {
   expect coach_says(tab) == [finding, apples_are_plural]
   expect retold(tab) == ["Dad gives Olia some apples.", "Olia washes the apples."]
   tab.click("Next")
-  expect story(tab).has("Olia washes – apples.") and tab.texts(css(".skill .figure"))[1] == sound
+  expect story(tab).has("Olia washes – apples.") and scores(tab)[1] == sound
 
   next = play_until(saved(tab), drill => drill.reading.place == :street).reading
-  phrases = [next.puzzle.gap.phrase] + next.to_come.map(beat => beat.gap.phrase)
+  phrases = gaps_of(next).map(puzzle => puzzle.gap.phrase)
   expect Set.of(phrases.filter(phrase => phrase.is_plural())).size == plurals_next
 }
 

@@ -1,12 +1,10 @@
 import test_tabs { BrowserTab, css, open_tab }
-import ./pupil { answer, last_lines, miss, open_at, open_saved, story }
+import ./pupil { answer, last_lines, miss, open_at, open_saved, scores, story }
 import ./rules/drill { Drill }
 
 with test_tabs
 
 const email_save: [u8] = embed "old_saves/email_twice.json"
-
-fn scores(tab: BrowserTab) -> List<Text> { tab.texts(css(".skill .figure")) }
 
 fn bars(tab: BrowserTab) -> List<Text> { tab.texts(css(".cause b")) }
 

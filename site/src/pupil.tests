@@ -37,6 +37,9 @@ pub fn story(tab: BrowserTab) -> List<Text> { tab.texts(css(".notebook li")) }
 
 pub fn coach_says(tab: BrowserTab) -> List<Text> { tab.texts(css(".response .note .english")) }
 
+// For meaning, and then for sound.
+pub fn scores(tab: BrowserTab) -> List<Text> { tab.texts(css(".skill .figure")) }
+
 // Gives each answer in turn, all of which have to be accepted.
 pub fn answer(tab: BrowserTab, choices: [Str]) {
   for choice in choices {

@@ -1,7 +1,9 @@
 // What a miss shows where one of its two openings makes two articles natural.
 import json
 import test_tabs { BrowserTab, css, open_tab }
-import ./pupil { answer, coach_says, last_lines, open_at, open_saved, play_until, saved, story }
+import ./pupil {
+  answer, coach_says, last_lines, open_at, open_saved, play_until, saved, scores, story,
+}
 import ./rules/drill { Drill }
 
 with test_tabs
@@ -18,8 +20,6 @@ fn miss_the_window() -> BrowserTab {
 }
 
 fn articles(tab: BrowserTab, part: Str) -> List<Text> { tab.texts(css("{part} .gapped .article")) }
-
-fn scores(tab: BrowserTab) -> List<Text> { tab.texts(css(".skill .figure")) }
 
 test "a missed window is a window in the story, and the window after a different opening" {
   tab = miss_the_window()

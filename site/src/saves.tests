@@ -2,7 +2,7 @@
 import json
 import test_tabs { BrowserTab, css, open_tab, wait }
 import ./listen { FakeVoice }
-import ./pupil { answer, open_at, open_saved, play_until, story }
+import ./pupil { answer, open_at, open_saved, play_until, scores, story }
 import ./rules/drill { Drill }
 import ./voice { Voice }
 
@@ -55,7 +55,7 @@ test "a tab that has fallen behind doesn't mark her answer against a gap that sh
 
   tab.click("the")
   expect story(tab).last() == "Olia finds ? uniform on her chair."
-  expect tab.texts(css(".skill .figure"))[0] == "4 of 4 right"
+  expect scores(tab)[0] == "4 of 4 right"
 }
 
 test "no press changes a save that has moved on from what the page is showing" {
@@ -107,5 +107,5 @@ test "she can start over from a save that can't be read, even when nothing can b
   tab.click("Start over")
   tab.click("Erase")
   answer(tab, ["an", "the"])
-  expect tab.texts(css(".skill .figure"))[0] == "2 of 2 right"
+  expect scores(tab)[0] == "2 of 2 right"
 }

@@ -2,6 +2,7 @@
 import ./rules/drill { Drill }
 import ./rules/grammar { Puzzle, Standing }
 import ./rules/places { Place }
+import ./rules/samples { gaps_of }
 import ./rules/story { Article }
 import ./rules/words { Noun }
 
@@ -9,13 +10,7 @@ import ./rules/words { Noun }
 fn story_after(take drill: Drill, place: Place, seed: Int) -> List<Puzzle> {
   drill.choose_place(place, seed)
   expect drill.reading.place == place and drill.is_at_a_beginning()
-  var reading = copy drill.reading, gaps = [reading.puzzle].list()
-  while not reading.to_come.is_empty() {
-    reading.move_on(reading.puzzle.best_answer())
-    gaps.push(reading.puzzle)
-  }
-
-  gaps
+  gaps_of(drill.reading)
 }
 
 fn stories_in(place: Place, presses: Int) -> List<List<Puzzle>> {

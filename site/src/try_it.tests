@@ -1,5 +1,6 @@
 import test_tabs { BrowserTab, css, open_tab, role }
 import ./every_story { expect_reader_agrees }
+import ./pupil { scores }
 import ./rules/experiment { experiment, starts_for, words_to_try }
 
 with test_tabs
@@ -23,7 +24,7 @@ test "the article follows the opening that she picks" {
   expect tab.texts(css(".also")) == ["Both are right here: a / the"]
 
   tab.click("Story")
-  expect tab.texts(css(".skill .figure")) == ["No answers yet", "No answers yet"]
+  expect scores(tab) == ["No answers yet", "No answers yet"]
 }
 
 test "three of a thing becomes some, on switching to a word that isn't counted" {

@@ -1,7 +1,7 @@
 import ../rules/cast { Cast }
 import ../rules/composer { Focus }
 import ../rules/reading { Reading }
-import ../rules/samples { has_one, has_some, has_three, in_the }
+import ../rules/samples { gaps_of, has_one, has_some, has_three, in_the }
 
 test "three of a thing are drawn as three, once, and a fixture keeps its spot when it's mentioned" {
   lines = [in_the(:street), has_three(:cat), has_one(:cat), has_one(:sun), has_one(:key)]
@@ -47,11 +47,8 @@ test "at every gap of many stories, each tag is in the frame, and clear of the o
   place = each(Place.all)
   for seed in 0..500 {
     focus = Focus.all[seed % Focus.all.size]
-    var reading = Reading(place, Cast { hero: :olia, friend: :emma }, focus, seed)
-    loop {
-      expect_tags_clear(props(place, reading.puzzle.opening + [reading.puzzle.gap.filled(:the)]))
-      if reading.to_come.is_empty() { break }
-      reading.move_on(reading.puzzle.best_answer())
+    for puzzle in gaps_of(Reading(place, Cast { hero: :olia, friend: :emma }, focus, seed)) {
+      expect_tags_clear(props(place, puzzle.opening + [puzzle.gap.filled(:the)]))
     }
   }
 }

@@ -1,19 +1,12 @@
 import ./contrast { contrast }
 import ./grammar { Puzzle, Reason, Standing }
-import ./samples { read_out }
+import ./reading { Reading }
+import ./samples { gaps_of, read_out }
 
 const olia_and_emma = Cast { hero: :olia, friend: :emma }
 
 fn puzzles(place: Place, focus: Focus, seed: Int) -> List<Puzzle> {
-  var opening = List<Line>(), found = List<Puzzle>()
-  for beat in compose(place, olia_and_emma, focus, seed) {
-    opening.extend(beat.lines)
-    puzzle = Puzzle { opening, gap: beat.gap }
-    opening.push(beat.gap.filled(puzzle.best_answer()))
-    found.push(puzzle)
-  }
-
-  found
+  gaps_of(Reading(place, olia_and_emma, focus, seed))
 }
 
 // The singulars that are marked wrong after "a" and "an", even when they're new.

@@ -2,7 +2,7 @@ import ./cast { Cast }
 import ./contrast { contrast }
 import ./places { Place }
 import ./reading { Reading }
-import ./samples { both_sides, drops, frame, has_three, read_out, spills }
+import ./samples { both_sides, drops, frame, gaps_with_answers, has_three, read_out, spills }
 import ./words { Phrase }
 
 test "a contrast comes back four gaps after a miss, and fifteen after a pass" {
@@ -90,15 +90,12 @@ test "if she misses every gap of many stories, each pair that she has read waits
   place = each(Place.all)
   var deck = Deck(), seen = Set<List<Text>>()
   for seed in 0..300 {
-    var reading = Reading(place, Cast { hero: :taras, friend: :grace }, :anything, seed)
-    loop {
-      pair = contrast(reading.puzzle)
+    reading = Reading(place, Cast { hero: :taras, friend: :grace }, :anything, seed)
+    for puzzle in gaps_with_answers(reading, it => it.answers()[seed % it.answers().size]) {
+      pair = contrast(puzzle)
       deck.miss(pair, seed)
       seen.add(both_sides(pair))
       expect deck.cards.size == seen.size
-      if reading.to_come.is_empty() { break }
-      answers = reading.puzzle.answers()
-      reading.move_on(answers[seed % answers.size])
     }
   }
 }

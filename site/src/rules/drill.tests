@@ -1,6 +1,6 @@
 import random
 import ./grammar { Reason }
-import ./samples { both_sides, drops }
+import ./samples { both_sides, drops, gaps_of }
 import ./scores { Tally }
 import ./words { Noun }
 
@@ -191,11 +191,10 @@ test "the story after a slip of sound has a word whose spelling misleads" (seed:
   drill.choose(:a)
   finish_story(edit drill)
   drill.go_on(seed)
-  gaps = [drill.puzzle().gap] + drill.reading.to_come.map(beat => beat.gap)
-  expect gaps.any(gap => gap.phrase.has_misleading_spelling())
+  expect gaps_of(drill.reading).any(puzzle => puzzle.gap.phrase.has_misleading_spelling())
 }
 
-// A save is checked against its types' claims as it's opened, and one that fails starts afresh.
+// A save is checked against its types' claims as it's opened, and one that fails isn't read.
 test "what's saved at any step of a day opens as it was" {
   var rng = random.new(each(0..4)), drill = Drill()
   while drill.day == 1 {

@@ -1,8 +1,9 @@
-// Short ways to write lines and puzzles, for the rules' tests.
+// Short ways for tests to write lines and puzzles, and to read stories and pairs.
 import ./contrast { Contrast }
 import ./grammar { Puzzle }
 import ./places { Place }
-import ./story { Frame, Gap, Line }
+import ./reading { Reading }
+import ./story { Article, Frame, Gap, Line }
 import ./words { Adjective, Noun, Phrase }
 
 pub fn frame(before: Str) -> Frame { Frame { before: "{before} ", after: "." } }
@@ -48,4 +49,19 @@ pub fn read_out(puzzle: Puzzle) -> Text {
 // All that she can read of a pair, whichever side she missed.
 pub fn both_sides(pair: Contrast) -> List<Text> {
   [read_out(pair.told), read_out(pair.retold)].sorted()
+}
+
+// Each gap from here to the story's end, with the lines above it, if she gives these answers.
+pub fn gaps_with_answers(take reading: Reading, answer: fn(Puzzle) -> Article) -> List<Puzzle> {
+  var gaps = [reading.puzzle].list()
+  while not reading.to_come.is_empty() {
+    reading.move_on(answer(copy reading.puzzle))
+    gaps.push(reading.puzzle)
+  }
+
+  gaps
+}
+
+pub fn gaps_of(reading: Reading) -> List<Puzzle> {
+  gaps_with_answers(reading, puzzle => puzzle.best_answer())
 }
