@@ -1,4 +1,4 @@
-import test_tabs { css, open_tab, wait }
+import test_tabs { css, open_tab }
 import ./pupil { answer, coach_says, muddle_until, story }
 
 with test_tabs

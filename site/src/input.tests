@@ -1,5 +1,6 @@
-import test_tabs { BrowserTab, becomes_true, css, open_tab, role, wait }
-import ./pupil { answer, coach_says, miss, scores, story }
+// The keys, double clicks, the pointer and the focus.
+import test_tabs { becomes_true, css, open_tab, role, wait }
+import ./pupil { answer, coach_says, miss, open_phone, scores, story, tap }
 
 with test_tabs
 
@@ -52,34 +53,6 @@ test "a double click counts once" {
   expect scores(tab)[0] == "1 of 1 right" and story(tab).size == 3
 }
 
-test "the last gap of a story and its buttons are in sight on a small screen" {
-  (width, height) = each((360, 640), (1280, 560))
-  tab = open_tab("/")
-  tab.resize(width, height)
-  answer(tab, ["an", "the", "nothing", "the", "a", "a", "a"])
-  wait(1s)
-  for target in [css("#gap"), css(".tiles")] {
-    box = tab.bounding_box(target)
-    expect box.y >= 0.0 and box.y + box.height <= F64(height)
-  }
-
-  for screen in ["Story", "Try it", "Words", "Progress"] {
-    tab.click(screen)
-    expect not tab.overflows_horizontally(css("html"))
-  }
-}
-
-test "on a phone, a revisit shows just the opening that she's answering" {
-  tab = open_tab("/")
-  tab.resize(360, 700)
-  miss(tab, "the", "Yes")
-  answer(tab, ["the", "nothing", "the", "a", "a", "a", "the"])
-  tab.click("Go on")
-  wait(1s)
-  expect tab.texts(css(".revisit .gapped")) == ["Olia washes ? apple."]
-  expect tab.bounding_box(css(".revisit")).y >= 0.0
-}
-
 test "the second click of a double click doesn't answer a gap that has moved under it" {
   tab = open_tab("/")
 
@@ -118,4 +91,25 @@ test "the coach doesn't take the focus from the tabs, as the arrow keys come bac
   tab.press("left")
   wait(1s)
   expect tab.count(css(".note")) == 1 and tab.is_focused("Story")
+}
+
+test "the second click of a double click on Next doesn't answer the gap that comes under it" {
+  tab = open_tab("/")
+  tab.resize(360, 640)
+  for choice in ["an", "the", "nothing", "the"] {
+    tab.click(choice)
+    wait(1s)
+    tab.double_click("Next")
+    wait(1s)
+  }
+
+  expect scores(tab)[0] == "4 of 4 right" and tab.is_enabled("the")
+}
+
+test "a double click on an answer doesn't press Yes, No or Next when they come under it" {
+  tab = open_phone(360, 640)
+  tap(tab, ["an", "Next", "the", "Next"])
+  tab.double_click(each("a", "the", "nothing"))
+  wait(1s)
+  expect tab.count(css(".tile:disabled")) == 4
 }

@@ -1,7 +1,9 @@
 // What can be seen in the story's picture, and in a word's own.
 import json
-import test_tabs { BrowserTab, css, wait }
+import test_tabs { BrowserTab, css, open_tab, wait }
+import ./picture/props { props }
 import ./pupil { open_saved }
+import ./rules/drill { Drill }
 import ./rules/places { Place }
 import ./rules/samples { drops, has_one, has_some, in_the }
 import ./rules/scenes { scene }
@@ -68,4 +70,40 @@ test "a glove or a pancake is drawn once for one, and three times for several, w
   expect not tab.screen().contains(noun.picture)
   tab.click("Progress")
   expect drawn(tab, ".cards", noun) == count
+}
+
+// A finished story for each name that the picture's row can end with, when it has four things or
+// five.
+fn fullest_pictures() -> List<Drill> {
+  var found = Map<(Text, Int), Drill>(), drill = Drill()
+  for seed in 0..20_000 {
+    drill.choose(drill.puzzle().best_answer())
+    drill.go_on(seed)
+    :story_over(choice) = drill.phase else continue
+    lines = drill.puzzle().opening + [drill.puzzle().gap.filled(choice)]
+    last = props(drill.reading.place, lines).last() else panic("the picture is empty")
+    if last.count > 1 and last.spot.x > 500 { found[(last.name(), last.spot.x)] = drill }
+  }
+
+  expect found.any((key, _) => key.0 == "strawberries")
+  found.values()
+}
+
+test "everything in the picture is inside its frame, and no tag covers another" {
+  set_time_limit(5m)
+  tab = open_tab("/")
+  tab.resize(320, 640)
+  for drill in fullest_pictures() {
+    tab.store(:local, "drill", json.encode(drill))
+    wait(1s)
+    expect not tab.overflows_horizontally(css("html, .story-end"))
+    frame = tab.bounding_box(css("svg.picture"))
+    for box in tab.bounding_boxes(css("svg.picture :is(.thing, .name-tag)")) {
+      expect box.x >= frame.x and box.x + box.width <= frame.x + frame.width
+      expect box.y >= frame.y and box.y + box.height <= frame.y + frame.height
+    }
+
+    tags = tab.bounding_boxes(css("svg.picture .tag"))
+    for i, tag in tags { expect not tags[..i].any(other => other.overlaps(tag)) }
+  }
 }

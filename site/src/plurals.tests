@@ -1,6 +1,5 @@
 // What a pupil sees at a plural, and at one thing out of several.
-import json
-import test_tabs { BrowserTab, css, wait }
+import test_tabs { BrowserTab, css }
 import ./pupil { answer, coach_says, last_lines, open_at, play_until, saved, scores, story }
 import ./rules/drill { Drill }
 import ./rules/samples { gaps_of }

@@ -1,6 +1,6 @@
 // Ways for a page test to act as a pupil, and to read what she sees.
 import json
-import test_tabs { BrowserTab, css, open_blank_tab, role }
+import test_tabs { BrowserTab, css, open_blank_tab, open_tab, role, wait }
 import ./rules/drill { Drill }
 
 pub fn open_saved(saved: Str) -> BrowserTab {
@@ -11,6 +11,14 @@ pub fn open_saved(saved: Str) -> BrowserTab {
 }
 
 pub fn open_at(drill: Drill) -> BrowserTab { open_saved(json.encode(drill)) }
+
+pub fn open_phone(width: Int, height: Int) -> BrowserTab {
+  tab = open_tab("/")
+  tab.resize(width, height)
+  tab.reload()
+  wait(1s)
+  tab
+}
 
 pub fn saved(tab: BrowserTab) -> Drill {
   json.decode<Drill>(tab.stored(:local, "drill") else panic("nothing was saved"))
@@ -45,6 +53,14 @@ pub fn answer(tab: BrowserTab, choices: [Str]) {
   for choice in choices {
     tab.click(choice)
     tab.click("Next")
+  }
+}
+
+// Touches each button in turn, and lets the page settle.
+pub fn tap(tab: BrowserTab, labels: [Str]) {
+  for label in labels {
+    tab.tap(label)
+    wait(1s)
   }
 }
 
