@@ -10,11 +10,25 @@ import ./rules/samples { gaps_of }
 import ./rules/scenes { scene }
 import ./rules/words { Phrase }
 
+fn lines_of(puzzle: Puzzle) -> List<Text> {
+  (puzzle.opening + [puzzle.gap.filled(:the)]).map(line => line.text())
+}
+
+pub fn readers_objections(puzzle: Puzzle) -> List<Text> {
+  (lines, phrase) = (lines_of(puzzle), puzzle.gap.phrase)
+  var found = second_names_in(lines).map(name => "{name} has two names")
+  answers = opinion_of(lines, phrase.text(), phrase.word()).answers
+  if answers != puzzle.answers().map(answer => "{answer.name}") {
+    found.push("{phrase.text()} should take {answers.join(" or ")}")
+  }
+
+  found
+}
+
+// The lines are there to be read if it fails.
 pub fn expect_reader_agrees(puzzle: Puzzle) {
-  lines = (puzzle.opening + [puzzle.gap.filled(:the)]).map(line => line.text())
-  opinion = opinion_of(lines, puzzle.gap.phrase.text(), puzzle.gap.phrase.word())
-  expect (lines, opinion.answers) == (lines, puzzle.answers().map(answer => "{answer.name}"))
-  expect (lines, second_names_in(lines)) == (lines, [])
+  lines = lines_of(puzzle)
+  expect (lines, readers_objections(puzzle)) == (lines, [])
 }
 
 test "the reader accepts the same articles as the page, for every thing in every scene" {

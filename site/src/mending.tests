@@ -1,8 +1,7 @@
-// Each file in saves_to_mend was written by an earlier version, which marked good English wrong.
+// Mends every pair that an earlier version could have made, and shows it to the reader.
 import json
-import test_tabs { BrowserTab, css }
 import ./every_story { expect_reader_agrees }
-import ./pupil { answer, coach_says, miss, open_saved, play_until, saved, scores }
+import ./old_saves { old_save }
 import ./rules/cast { Cast, Friend, Hero }
 import ./rules/deck { Card }
 import ./rules/drill { Drill }
@@ -11,94 +10,6 @@ import ./rules/places { Place, usually_has }
 import ./rules/samples { both_sides }
 import ./rules/scenes { Plot, scene }
 import ./rules/story { Gap, Line }
-import ./rules/words { Noun }
-
-const glove_and_elephants: [u8] = embed "saves_to_mend/glove_and_elephants.json"
-const asked_about_the_glove: [u8] = embed "saves_to_mend/asked_about_the_glove.json"
-const second_side_of_robots: [u8] = embed "saves_to_mend/second_side_of_robots.json"
-const book_after_dictionary: [u8] = embed "saves_to_mend/book_after_dictionary.json"
-const cutting_out_mice: [u8] = embed "saves_to_mend/cutting_out_mice.json"
-
-fn progress(tab: BrowserTab) -> List<Text> {
-  tab.click("Progress")
-  shown = tab.texts(css(".totals, .cards :is(.sentence, .badge)"))
-  tab.click("Story")
-  shown
-}
-
-test "the glove's and the elephants' pairs open mended, with her scores and passes" with test_tabs {
-  tab = open_saved(glove_and_elephants.utf8_lossy())
-  expect scores(tab) == ["11 of 13 right", "3 of 3 right"]
-  expect progress(tab) == [
-    "2 waiting, 0 learned",
-    "Olia carries ___ elephants to her desk.",
-    "0 of 2",
-    "Emma puts ___ rubbish in a big bag.",
-    "1 of 2",
-  ]
-}
-
-fn until_revisit_of(take drill: Drill, noun: Noun) -> Drill {
-  play_until(drill, it => it.revisit is not none and it.puzzle().noun() == noun)
-}
-
-fn sides(drill: Drill) -> List<Text> {
-  both_sides(drill.revisit?.contrast else panic("there's no revisit"))
-}
-
-test "each of them comes back in its turn, and one more pass makes the rubbish learned" {
-  var drill = json.decode<Drill>(glove_and_elephants)
-  expect drill.deck.cards.map(card => (card.due, card.is_new_miss)) == [(26, false), (17, true)]
-
-  // Her story has eight gaps, after the 13 that she has answered.
-  drill = until_revisit_of(drill, :elephant)
-  expect drill.gaps_answered() == 21
-    and sides(drill) == [
-      "Olia and Emma are in the classroom. Olia finds elephants in a toy box. "
-        + "Olia carries the elephants to her desk.",
-      "Olia and Emma are in the classroom. Olia finds some mice in a toy box. "
-        + "Olia carries elephants to her desk.",
-    ]
-
-  drill = until_revisit_of(drill, :rubbish)
-  expect drill.reading.place == :playground
-    and sides(drill) == [
-      "Olia and Emma are outside in the playground. Olia picks up the rubbish. "
-        + "Emma puts the rubbish in a big bag.",
-      "There is an owl in a tree. Emma puts rubbish in a big bag.",
-    ]
-
-  drill = play_until(drill, it => it.revisit is none)
-  expect drill.deck.learned == 1 and drill.deck.cards.size == 1
-}
-
-test "a question in the glove's revisit goes on, about the mended pair" with test_tabs {
-  tab = open_saved(asked_about_the_glove.utf8_lossy())
-  expect coach_says(tab)[1] == "Has the story told us about this rubbish before?"
-  tab.click("Yes")
-  expect tab.texts(css(".told li"))[0] == "There is an owl in a tree."
-  expect not tab.screen().contains("glove") and progress(tab)[0] == "1 waiting, 0 learned"
-}
-
-test "a pair that's mended halfway through its revisit can still be passed" with test_tabs {
-  tab = open_saved(second_side_of_robots.utf8_lossy())
-  expect tab.texts(css(".revisit .current li"))[1..]
-    == ["Emma hides some robots for a game.", "Olia finds ? robots in a toy box."]
-  answer(tab, ["the"])
-  expect progress(tab) == ["1 waiting, 0 learned", "Olia finds ___ robots in a toy box.", "1 of 2"]
-}
-
-test "an early pair no longer has a dictionary before a new book" {
-  drill = until_revisit_of(json.decode<Drill>(book_after_dictionary), :book)
-  expect sides(drill)[1] == "Olia and Grace are in the classroom. Olia shows a book to everyone."
-}
-
-test "a story that's already begun finishes as it was, and its pair can be learned" with test_tabs {
-  tab = open_saved(cutting_out_mice.utf8_lossy())
-  expect tab.texts(css(".gapped")) == ["Olia cuts ? mice out of paper."]
-  miss(tab, "nothing", "Yes")
-  expect play_until(saved(tab), drill => drill.deck.learned == 1).deck.cards.is_empty()
-}
 
 // Each pair about a known thing that an earlier version could have made from this plot, with any
 // other of its things as the stand-in.
@@ -131,7 +42,7 @@ fn cards_after_opening(pairs: [(Puzzle, Puzzle)]) -> List<Card> {
       + "\"due\":{i},\"has_passed_once\":{i % 2 == 0}\}"
   })
 
-  text = cutting_out_mice.utf8_lossy().replace(`"cards":[]`, "\"cards\":[{cards.join(",")}]")
+  text = old_save("cutting_out_mice").replace(`"cards":[]`, "\"cards\":[{cards.join(",")}]")
   json.decode<Drill>(text).deck.cards
 }
 

@@ -1,10 +1,8 @@
 import test_tabs { BrowserTab, css, open_tab }
-import ./pupil { answer, last_lines, miss, open_at, open_saved, scores, story }
+import ./pupil { answer, last_lines, miss, open_at, scores, story }
 import ./rules/drill { Drill }
 
 with test_tabs
-
-const email_save: [u8] = embed "old_saves/email_twice.json"
 
 fn bars(tab: BrowserTab) -> List<Text> { tab.texts(css(".cause b")) }
 
@@ -61,13 +59,8 @@ fn missed_from_both_sides() -> Drill {
   drill
 }
 
-test "a pair that she has missed from each side is listed once, even in an old save" {
-  tab = if each(true, false) {
-    open_at(missed_from_both_sides())
-  } else {
-    open_saved(email_save.utf8_lossy())
-  }
-
+test "a pair that she has missed from each side is listed once" {
+  tab = open_at(missed_from_both_sides())
   tab.click("Progress")
   expect tab.texts(css(".cards .sentence")) == ["Taras sends ___ email to Grandpa."]
   expect tab.texts(css(".cards .badge")) == ["0 of 2"]

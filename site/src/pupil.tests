@@ -45,6 +45,9 @@ pub fn story(tab: BrowserTab) -> List<Text> { tab.texts(css(".notebook li")) }
 
 pub fn coach_says(tab: BrowserTab) -> List<Text> { tab.texts(css(".response .note .english")) }
 
+// What's written in the gaps in this part of the page.
+pub fn articles(tab: BrowserTab, part: Str) -> List<Text> { tab.texts(css("{part} .gapped .article")) }
+
 // For meaning, and then for sound.
 pub fn scores(tab: BrowserTab) -> List<Text> { tab.texts(css(".skill .figure")) }
 

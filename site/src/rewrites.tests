@@ -1,15 +1,13 @@
 // What a miss shows where one of its two openings makes two articles natural.
 import json
 import test_tabs { BrowserTab, css, open_tab }
+import ./old_saves { old_save }
 import ./pupil {
-  answer, coach_says, last_lines, open_at, open_saved, play_until, saved, scores, story,
+  answer, articles, coach_says, last_lines, open_at, play_until, saved, scores, story,
 }
 import ./rules/drill { Drill }
 
 with test_tabs
-
-// What the page's first version saved, after "nothing" and "Yes" at "Olia opens ? window".
-const old_save: [u8] = embed "old_saves/missed_window.json"
 
 fn miss_the_window() -> BrowserTab {
   tab = open_tab("/")
@@ -18,8 +16,6 @@ fn miss_the_window() -> BrowserTab {
   tab.click("Yes")
   tab
 }
-
-fn articles(tab: BrowserTab, part: Str) -> List<Text> { tab.texts(css("{part} .gapped .article")) }
 
 test "a missed window is a window in the story, and the window after a different opening" {
   tab = miss_the_window()
@@ -42,19 +38,10 @@ test "missed salt has no article in the canteen, and is the salt after a differe
   expect articles(tab, ".retold") == ["the"]
 }
 
-test "an old save opens with its scores, and its sentence waiting" {
-  tab = open_saved(old_save.utf8_lossy())
-  expect scores(tab) == ["5 of 6 right", "2 of 2 right"]
-  expect articles(tab, ".coach") == ["a", "the"] and articles(tab, ".notebook") == ["a"]
-  tab.click("Progress")
-  expect tab.texts(css(".totals")) == ["1 waiting, 0 learned"]
-  expect tab.texts(css(".cards .sentence")) == ["Olia opens ___ window."]
-}
-
 // The window's pair as it comes back, from a new miss and from an old save, in either order.
 fn window_revisit(starts_retold: Bool) -> BrowserTab {
   text = if each(true, false) {
-    old_save.utf8_lossy()
+    old_save("missed_window")
   } else {
     miss_the_window().stored(:local, "drill") else panic("nothing was saved")
   }
