@@ -88,35 +88,6 @@ test "the Ukrainian help can be turned off, and stays off" {
   expect not tab.is_visible("яблуко") and tab.is_visible("apple")
 }
 
-test "after the question, the same sentence is shown with an opening that changes its answer" {
-  tab = open_tab("/")
-  tab.click("the")
-  tab.click("Yes")
-  expect tab.texts(css(".told li"))
-    == ["It is morning. Olia is in the kitchen.", "Olia washes the an apple."]
-  expect tab.texts(css(".told del")) == ["the"]
-  expect tab.texts(css(".retold li")) == [
-    "It is morning. Olia is in the kitchen.",
-    "Dad gives Olia an apple.",
-    "Olia washes the apple.",
-  ]
-  expect tab.texts(css(".because .english")) == [
-    "It’s new, we can count it, and it isn’t plural: “a” or “an”.",
-    "We already know this apple: “the”.",
-  ]
-}
-
-test "a unique thing is rewritten as one of three" {
-  tab = open_tab("/")
-  answer(tab, ["an", "the", "nothing", "the", "a", "a", "a"])
-  tab.click("a")
-  expect coach_says(tab)[1] == "Is there only one clock here?"
-  tab.click("No")
-  expect tab.texts(css(".retold li"))
-    == ["Olia is in a little shop with three clocks.", "Olia looks at a clock."]
-  expect tab.texts(css(".sketch")) == ["🕗", "🕗🕗🕗"]
-}
-
 test "an for a brings a tip about the sound, and no question" {
   tab = open_tab("/")
   answer(tab, ["an", "the", "nothing", "the"])
@@ -127,20 +98,6 @@ test "an for a brings a tip about the sound, and no question" {
   expect tab.texts(css(".twins .sound")) == ["/j/ is a consonant", "/ə/ is a vowel"]
   tab.click("Next")
   expect story(tab)[5] == "Olia finds a uniform on her chair."
-}
-
-test "the picture shows what the story has introduced, and nothing ahead of it" {
-  tab = open_tab("/")
-  expect tab.attribute(css("svg.picture"), "aria-label")
-    == "The kitchen, with: window, milk, honey, clock, door"
-  expect tab.texts(css(".picture .tag")).is_empty()
-
-  answer(tab, ["an", "the"])
-  tab.click("a")
-  expect tab.texts(css(".picture .tag")) == ["apple"]
-  tab.click("No")
-  expect tab.texts(css(".picture .tag")) == ["apple", "money"]
-  expect tab.texts(css(".picture .emoji")) == ["🥛", "🍯", "🕗", "🍎", "💷"]
 }
 
 test "a whole day leads to the next, with a new hero" {

@@ -1,6 +1,5 @@
 // Mends every pair that an earlier version could have made, and shows it to the reader.
 import json
-import ./every_story { expect_reader_agrees }
 import ./old_saves { old_save }
 import ./rules/cast { Cast, Friend, Hero }
 import ./rules/deck { Card }
@@ -10,6 +9,7 @@ import ./rules/places { Place, usually_has }
 import ./rules/samples { both_sides }
 import ./rules/scenes { Plot, scene }
 import ./rules/story { Gap, Line }
+import ./stories { expect_reader_agrees }
 
 // Each pair about a known thing that an earlier version could have made from this plot, with any
 // other of its things as the stand-in.

@@ -1,13 +1,13 @@
 // Each file in old_saves was written by an earlier version of the page.
 import json
 import test_tabs { BrowserTab, css }
-import ./every_story { expect_reader_agrees, readers_objections }
 import ./pupil {
   answer, articles, coach_says, miss, open_at, open_saved, play_until, saved, scores,
 }
 import ./rules/drill { Drill }
 import ./rules/samples { both_sides, gaps_of }
 import ./rules/words { Noun }
+import ./stories { expect_reader_agrees, readers_objections }
 
 with test_tabs
 

@@ -2,7 +2,7 @@
 import json
 import test_tabs { BrowserTab, css, open_tab, wait }
 import ./picture/props { props }
-import ./pupil { open_saved }
+import ./pupil { answer, open_saved }
 import ./rules/drill { Drill }
 import ./rules/places { Place }
 import ./rules/samples { drops, has_one, has_some, in_the }
@@ -11,6 +11,20 @@ import ./rules/story { Line }
 import ./rules/words { Noun }
 
 with test_tabs
+
+test "the picture shows what the story has introduced, and nothing ahead of it" {
+  tab = open_tab("/")
+  expect tab.attribute(css("svg.picture"), "aria-label")
+    == "The kitchen, with: window, milk, honey, clock, door"
+  expect tab.texts(css(".picture .tag")).is_empty()
+
+  answer(tab, ["an", "the"])
+  tab.click("a")
+  expect tab.texts(css(".picture .tag")) == ["apple"]
+  tab.click("No")
+  expect tab.texts(css(".picture .tag")) == ["apple", "money"]
+  expect tab.texts(css(".picture .emoji")) == ["🥛", "🍯", "🕗", "🍎", "💷"]
+}
 
 // Opens a story in this place, at a gap before `noun` that has these lines above it.
 fn open_story(place: Place, lines: [Line], noun: Noun, in_plural: Bool = false) -> BrowserTab {

@@ -1,5 +1,6 @@
+// The scores, the Progress screen, and starting over.
 import test_tabs { BrowserTab, css, open_tab }
-import ./pupil { answer, last_lines, miss, open_at, scores, story }
+import ./pupil { answer, last_lines, miss, open_at, saved_text, scores, story }
 import ./rules/drill { Drill }
 
 with test_tabs
@@ -81,19 +82,15 @@ test "starting over asks first" {
   expect story(tab).size == 2
 }
 
-fn saved_drill(tab: BrowserTab) -> Text {
-  tab.stored(:local, "drill") else panic("nothing was saved")
-}
-
 type WayOut = escape | enter | reload | close
 
 test "leaving the question any other way erases nothing" {
   tab = open_tab("/")
   miss(tab, "the", "No")
-  before = saved_drill(tab)
+  before = saved_text(tab)
   tab.click("Progress")
   tab.click("Start over")
-  expect tab.is_visible("Start over from day 1?") and saved_drill(tab) == before
+  expect tab.is_visible("Start over from day 1?") and saved_text(tab) == before
 
   match each(WayOut.all) {
     :escape => tab.press("escape")
@@ -102,7 +99,7 @@ test "leaving the question any other way erases nothing" {
     :close => tab.close()
   }
 
-  expect saved_drill(open_tab("/")) == before
+  expect saved_text(open_tab("/")) == before
 }
 
 test "two tabs share one pupil's progress, and the one that's asking loses none of the other's" {
@@ -116,38 +113,6 @@ test "two tabs share one pupil's progress, and the one that's asking loses none 
   first.click("Story")
   answer(first, ["nothing"])
   expect scores(first)[0] == "3 of 3 right" and scores(second)[0] == "3 of 3 right"
-}
-
-test "a damaged save gives way to the first story once she agrees, and is kept aside" {
-  tab = open_tab("/")
-  answer(tab, ["an"])
-  damaged = saved_drill(tab).replace(`"right":1`, `"right":7`)
-  tab.store(:local, "drill", damaged)
-  tab.reload()
-  tab.click("Start over")
-  tab.click("Erase")
-  expect story(tab).size == 2
-  tab.click("an")
-  expect tab.stored(:local, "drill.unread") == damaged
-}
-
-test "the drill goes on when nothing can be saved" {
-  tab = open_tab("/")
-  tab.set_storage_full(true)
-  answer(tab, ["an", "the"])
-  expect scores(tab)[0] == "2 of 2 right"
-}
-
-test "steps that couldn't be saved aren't undone by an older save, and are saved once there's room" {
-  tab = open_tab("/")
-  answer(tab, ["an"])
-  tab.set_storage_full(true)
-  answer(tab, ["the", "nothing"])
-  expect scores(tab)[0] == "3 of 3 right"
-  tab.set_storage_full(false)
-  answer(tab, ["the"])
-  tab.reload()
-  expect scores(tab)[0] == "4 of 4 right"
 }
 
 test "a first story with five misses, each replied to with No, is summed up and counted" {

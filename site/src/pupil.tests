@@ -20,9 +20,11 @@ pub fn open_phone(width: Int, height: Int) -> BrowserTab {
   tab
 }
 
-pub fn saved(tab: BrowserTab) -> Drill {
-  json.decode<Drill>(tab.stored(:local, "drill") else panic("nothing was saved"))
+pub fn saved_text(tab: BrowserTab) -> Text {
+  tab.stored(:local, "drill") else panic("nothing was saved")
 }
+
+pub fn saved(tab: BrowserTab) -> Drill { json.decode<Drill>(saved_text(tab)) }
 
 // Answers rightly, away from the page, as far as the first new gap that's wanted.
 pub fn play_until(take drill: Drill, is_wanted: fn(Drill) -> Bool) -> Drill {
@@ -46,7 +48,9 @@ pub fn story(tab: BrowserTab) -> List<Text> { tab.texts(css(".notebook li")) }
 pub fn coach_says(tab: BrowserTab) -> List<Text> { tab.texts(css(".response .note .english")) }
 
 // What's written in the gaps in this part of the page.
-pub fn articles(tab: BrowserTab, part: Str) -> List<Text> { tab.texts(css("{part} .gapped .article")) }
+pub fn articles(tab: BrowserTab, part: Str) -> List<Text> {
+  tab.texts(css("{part} .gapped .article"))
+}
 
 // For meaning, and then for sound.
 pub fn scores(tab: BrowserTab) -> List<Text> { tab.texts(css(".skill .figure")) }

@@ -1,13 +1,42 @@
-// What a miss shows where one of its two openings makes two articles natural.
+// The different opening that a miss shows, in a story and in a revisit.
 import json
 import test_tabs { BrowserTab, css, open_tab }
 import ./old_saves { old_save }
 import ./pupil {
-  answer, articles, coach_says, last_lines, open_at, play_until, saved, scores, story,
+  answer, articles, coach_says, last_lines, open_at, play_until, saved, saved_text, scores, story,
 }
 import ./rules/drill { Drill }
 
 with test_tabs
+
+test "after the question, the same sentence is shown with an opening that changes its answer" {
+  tab = open_tab("/")
+  tab.click("the")
+  tab.click("Yes")
+  expect tab.texts(css(".told li"))
+    == ["It is morning. Olia is in the kitchen.", "Olia washes the an apple."]
+  expect tab.texts(css(".told del")) == ["the"]
+  expect tab.texts(css(".retold li")) == [
+    "It is morning. Olia is in the kitchen.",
+    "Dad gives Olia an apple.",
+    "Olia washes the apple.",
+  ]
+  expect tab.texts(css(".because .english")) == [
+    "It’s new, we can count it, and it isn’t plural: “a” or “an”.",
+    "We already know this apple: “the”.",
+  ]
+}
+
+test "a unique thing is rewritten as one of three" {
+  tab = open_tab("/")
+  answer(tab, ["an", "the", "nothing", "the", "a", "a", "a"])
+  tab.click("a")
+  expect coach_says(tab)[1] == "Is there only one clock here?"
+  tab.click("No")
+  expect tab.texts(css(".retold li"))
+    == ["Olia is in a little shop with three clocks.", "Olia looks at a clock."]
+  expect tab.texts(css(".sketch")) == ["🕗", "🕗🕗🕗"]
+}
 
 fn miss_the_window() -> BrowserTab {
   tab = open_tab("/")
@@ -40,11 +69,7 @@ test "missed salt has no article in the canteen, and is the salt after a differe
 
 // The window's pair as it comes back, from a new miss and from an old save, in either order.
 fn window_revisit(starts_retold: Bool) -> BrowserTab {
-  text = if each(true, false) {
-    old_save("missed_window")
-  } else {
-    miss_the_window().stored(:local, "drill") else panic("nothing was saved")
-  }
+  text = if each(true, false) { old_save("missed_window") } else { saved_text(miss_the_window()) }
 
   var drill = play_until(json.decode<Drill>(text), it => {
     it.reading.place == :street and it.reading.to_come.is_empty()

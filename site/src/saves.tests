@@ -1,8 +1,8 @@
-// What a press does when the save isn't what the page is showing.
+// Saves that have moved on from what the page is showing, can't be read, or can't be written.
 import json
 import test_tabs { BrowserTab, css, open_tab, wait }
 import ./listen { FakeVoice }
-import ./pupil { answer, open_at, open_saved, play_until, scores, story }
+import ./pupil { answer, open_at, open_saved, play_until, saved_text, scores, story }
 import ./rules/drill { Drill }
 import ./voice { Voice }
 
@@ -108,4 +108,36 @@ test "she can start over from a save that can't be read, even when nothing can b
   tab.click("Erase")
   answer(tab, ["an", "the"])
   expect scores(tab)[0] == "2 of 2 right"
+}
+
+test "a damaged save gives way to the first story once she agrees, and is kept aside" {
+  tab = open_tab("/")
+  answer(tab, ["an"])
+  damaged = saved_text(tab).replace(`"right":1`, `"right":7`)
+  tab.store(:local, "drill", damaged)
+  tab.reload()
+  tab.click("Start over")
+  tab.click("Erase")
+  expect story(tab).size == 2
+  tab.click("an")
+  expect tab.stored(:local, "drill.unread") == damaged
+}
+
+test "the drill goes on when nothing can be saved" {
+  tab = open_tab("/")
+  tab.set_storage_full(true)
+  answer(tab, ["an", "the"])
+  expect scores(tab)[0] == "2 of 2 right"
+}
+
+test "steps that couldn't be saved aren't undone by an older save, and are saved once there's room" {
+  tab = open_tab("/")
+  answer(tab, ["an"])
+  tab.set_storage_full(true)
+  answer(tab, ["the", "nothing"])
+  expect scores(tab)[0] == "3 of 3 right"
+  tab.set_storage_full(false)
+  answer(tab, ["the"])
+  tab.reload()
+  expect scores(tab)[0] == "4 of 4 right"
 }

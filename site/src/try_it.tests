@@ -1,7 +1,7 @@
 import test_tabs { BrowserTab, css, open_tab, role }
-import ./every_story { expect_reader_agrees }
 import ./pupil { scores }
 import ./rules/experiment { experiment, starts_for, words_to_try }
+import ./stories { expect_reader_agrees }
 
 with test_tabs
 
