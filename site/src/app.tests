@@ -3,6 +3,25 @@ import ./pupil { answer, coach_says, muddle_until, story }
 
 with test_tabs
 
+test "the example in README.md runs as shown" {
+  tab = open_tab("/")
+  setting = "It is morning. Olia is in the kitchen."
+  expect story(tab) == [setting, "Olia washes ? apple."]
+  tab.click("the")
+  expect coach_says(tab)[1] == "Has the story told us about this apple before?"
+  tab.click("Yes")
+  expect coach_says(tab) == ["It was the situation.", "It wasn’t in the story before."]
+  expect tab.texts(css("figcaption .english")) == ["This story", "A different opening"]
+  expect tab.texts(css(".told li")) == [setting, "Olia washes the an apple."]
+  expect tab.texts(css(".retold li"))
+    == [setting, "Dad gives Olia an apple.", "Olia washes the apple."]
+
+  tab.click("Next")
+  answer(tab, ["the", "nothing", "the", "a", "a", "a", "the"])
+  tab.click("Go on")
+  expect tab.texts(css(".revisit .gapped")) == ["Olia washes ? apple.", "Olia washes ? apple."]
+}
+
 test "the story grows as its gaps are filled" {
   tab = open_tab("/")
   expect story(tab) == ["It is morning. Olia is in the kitchen.", "Olia washes ? apple."]
