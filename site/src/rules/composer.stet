@@ -4,7 +4,7 @@ import json { Json }
 import random { Rng }
 import ./cast { Cast }
 import ./places { Place, usually_has }
-import ./scenes { Fixture, Plot, scene }
+import ./scenes { Fixture, Plot, Scene, scene }
 import ./story { Gap, Line, Topic }
 import ./words { Noun, Phrase }
 
@@ -170,8 +170,8 @@ fn candidates(plot: Plot, wish: Wish, in_story: [Noun]) -> List<Phrase> {
 }
 
 // The spare plots come last, since they have only plurals.
-fn shuffled_plots(edit rng: Rng, place: Place) -> List<Plot> {
-  var plots = scene(place).plots, spare = scene(place).spare_plots
+fn shuffled_plots(edit rng: Rng, here: Scene) -> List<Plot> {
+  var plots = here.plots, spare = here.spare_plots
   rng.shuffle(edit plots)
   rng.shuffle(edit spare)
   plots.append(spare)
@@ -186,8 +186,8 @@ fn pick_stand_in(edit rng: Rng, plot: Plot, thing: Phrase) -> Phrase? {
 }
 
 // Gives each wish a plot of its own. A wish that no remaining plot can meet is passed over.
-fn pick_threads(edit rng: Rng, place: Place, focus: Focus) -> List<Thread> {
-  var plots = shuffled_plots(edit rng, place), threads = List<Thread>(), in_story = List<Noun>()
+fn pick_threads(edit rng: Rng, here: Scene, focus: Focus) -> List<Thread> {
+  var plots = shuffled_plots(edit rng, here), threads = List<Thread>(), in_story = List<Noun>()
   for (wish, telling) in outline(edit rng, focus) {
     position =
       plots.find_where(plot => not candidates(plot, wish, in_story).is_empty()) else continue
@@ -245,7 +245,7 @@ pub fn compose(place: Place, cast: Cast, focus: Focus, seed: Int) -> List<Beat> 
 
   var rng = random.new(seed)
   here = scene(place)
-  var threads = pick_threads(edit rng, place, focus)
+  var threads = pick_threads(edit rng, here, focus)
   ensure_a_new_singular(edit threads, place)
   rng.shuffle(edit threads)
   var beats = tell_threads(cast, threads)
